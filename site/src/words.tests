@@ -1,0 +1,16 @@
+test "every entry is three to five capital letters, is listed once, and counts" {
+  entries = list.words().list()
+  expect entries.size == count and count > 7000
+  for word in entries {
+    expect 3 <= word.size <= 5 and word.bytes.all(letter => letter is 'A'..='Z')
+    expect is_word(word)
+  }
+}
+
+test "plurals, past tenses and both sides of the Atlantic count" {
+  expect is_word(each("PEAS", "HOED", "RAKED", "MOULD", "MOLD", "GREY", "GRAY"))
+}
+
+test "nonsense, parts of words and words with blanks don't count" {
+  expect not is_word(each("", "PQAS", "TULI", "PE_S", "PEAS PEAT"))
+}
