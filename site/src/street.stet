@@ -1,0 +1,56 @@
+// One puzzle: a road, and the posters that lie end to end along it.
+import ./drum { Drum, Letter, spell }
+import ./road { Road, Square }
+import ./words
+
+// A poster covers the road's squares from `start` up to `end`.
+pub data Poster { start: Size, end: Size, clue: Text } where start < end
+
+pub type Street {
+  pub readonly name: Text,
+  pub readonly road: Road,
+  pub readonly posters: List<Poster>,
+}
+
+// A street is written as its solution, with a small letter wherever there's to be a hole.
+pub type Piece = poster(word: Str, clue: Str) | drain
+
+// The streets are constants, so a panic here stops the build, and no player meets such a street.
+pub fn Street.new(name: Str, answer: Str, pieces: [Piece]) -> Street {
+  var squares = List<Square>(), posters = List<Poster>()
+  for piece in pieces {
+    match piece {
+      :drain => squares.push(:drain)
+      :poster(word, clue) => {
+        posters.push(Poster { start: squares.size, end: squares.size + word.size, clue })
+        squares.append(word.bytes.map(square_for))
+      }
+    }
+  }
+
+  street = Street { name, road: Road { squares, drum_size: answer.size }, posters }
+  if not street.is_solved_by(Drum.spelled(answer, answer.size)) {
+    panic("a street isn't solved by its own answer")
+  }
+
+  street
+}
+
+fn square_for(character: u8) -> Square {
+  if Letter.of(character) is some(letter) { :printed(letter) } else { :hole }
+}
+
+// What each poster says once this drum has been over it.
+pub fn Street.words(self, drum: Drum) -> List<Text> {
+  impression = @road.roll(drum)
+  @posters.map(poster => spell(impression[poster.start..poster.end]))
+}
+
+// A street doesn't keep its answer, so it can't prefer those words to any others in the list.
+pub fn Street.is_solved_by(self, drum: Drum) -> Bool {
+  claim result == every word in @words(drum) { words.is_word(word) }
+
+  @words(drum).all(word => words.is_word(word))
+}
+
+pub fn Street.drain_count(self) -> Int { @road.squares.count(square => square is :drain) }
