@@ -1,9 +1,17 @@
+import ./dial { Dial }
+import ./game
+import ./keyboard { Keyboard }
 import ./scene { Scene }
-import ./town
+import ./sheet { Sheet }
 
 view Page() {
-  <main class="light">
+  <main class="light" on.keydown={keyboard.press(event)}>
     <header><h1>"The Letters Come Round Again"</h1></header>
-    <Scene street={town.streets[0]}/>
+    <Scene street={game.street}/>
+    <div class="bench">
+      <Dial/>
+      <Sheet/>
+      <Keyboard/>
+    </div>
   </main>
 }

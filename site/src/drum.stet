@@ -3,7 +3,7 @@
 pub type Letter = u8 where 'A' <= it <= 'Z'
 
 // This stands for a missing letter, wherever a drum or a word is written as text.
-pub const blank: u8 = '_'
+const blank: u8 = '_'
 
 pub type Drum { pub readonly slots: List<Letter?> }
   claim @slots.size > 0
@@ -38,3 +38,6 @@ pub fn spell(letters: [Letter?]) -> Text {
   for letter in letters { text.push(letter else blank) }
   text
 }
+
+// A letter as it's shown, where an empty slot shows nothing.
+pub fn glyph(letter: Letter?) -> Text { letter.map(it => "{Char(it)}") else "" }

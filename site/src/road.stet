@@ -41,6 +41,15 @@ pub fn Road.roll(self, drum: Drum) -> List<Letter?> {
   impression
 }
 
+pub fn Road.holes(self) -> List<Size> {
+  var holes = List<Size>()
+  for position, square in @squares {
+    if square is :hole { holes.push(position) }
+  }
+
+  holes
+}
+
 // The position of every hole that this slot prints in.
 pub fn Road.reach(self, slot: Int) -> List<Size> {
   claim every position in result { position < @squares.size }
@@ -48,12 +57,7 @@ pub fn Road.reach(self, slot: Int) -> List<Size> {
     result.has(position) == (square is :hole and position % @drum_size == slot)
   }
 
-  var holes = List<Size>()
-  for position, square in @squares {
-    if square is :hole and @slot_at(position) == slot { holes.push(position) }
-  }
-
-  holes
+  @holes().filter(position => @slot_at(position) == slot)
 }
 
 // The player is never misled: a new letter in a slot changes every square that the slot is said to

@@ -1,0 +1,68 @@
+.dial {
+  --size: min(16rem, 58vw);
+  position: relative;
+  grid-area: dial;
+  width: var(--size);
+  height: var(--size);
+  border-radius: 50%;
+  background: radial-gradient(closest-side, #1b3b2b 0 45%, var(--brass) 45.5% 46.5%, var(--green) 47% 92%, var(--brass) 92.5% 94%, #3c3b40 94.5%);
+  box-shadow: 0 5px 12px #4a351a66;
+}
+
+.spoke { position: absolute; inset: 50%; rotate: var(--angle) }
+
+.spoke::before {
+  content: "";
+  position: absolute;
+  left: -4px;
+  width: 8px;
+  height: calc(var(--size) * 0.3);
+  background: var(--red);
+}
+
+.spoke button {
+  position: absolute;
+  top: calc(var(--size) * 0.345);
+  display: grid;
+  place-items: center;
+  width: calc(var(--size) * 0.19);
+  height: calc(var(--size) * 0.19);
+  min-height: 0;
+  border: 3px solid var(--slot);
+  border-radius: 50%;
+  background: var(--paper);
+  font: bold calc(var(--size) * 0.105) / 1 var(--font-type);
+  translate: -50% -50%;
+  rotate: calc(-1 * var(--angle));
+  transition: box-shadow 0.15s;
+}
+
+.spoke button[aria-pressed="true"] {
+  background: var(--slot);
+  box-shadow: 0 0 0 3px var(--paper), 0 0 14px 5px #ffe9a8aa;
+  color: white;
+}
+
+small {
+  position: absolute;
+  top: -8px;
+  left: -8px;
+  min-width: 19px;
+  border-radius: 10px;
+  background: var(--slot);
+  box-shadow: 0 0 0 1px var(--paper);
+  color: white;
+  font: bold 11px / 19px var(--font-type);
+  text-align: center;
+}
+
+.hub {
+  position: absolute;
+  inset: 38%;
+  display: grid;
+  place-items: center;
+  border-radius: 50%;
+  background: radial-gradient(circle at 35% 30%, #fbe6a6, var(--brass) 60%, #b07f22);
+  font-size: 0.85rem;
+  font-style: italic;
+}

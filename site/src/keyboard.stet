@@ -1,0 +1,50 @@
+// Setting letters, from a real keyboard or from the one on the screen.
+import icons { Icon }
+import ./cursor { Cursor }
+import ./drum { Letter }
+import ./game
+
+pub fn press(event: KeyEvent) {
+  if event.ctrl or event.meta or event.alt { return }
+  match event.key {
+    "ArrowLeft" => game.step(-1)
+    "ArrowRight" => game.step(1)
+    "Backspace" | "Delete" => game.erase()
+    else => game.write(letter_of(event.key) else return)
+  }
+
+  event.prevent_default()
+  Window.focus(match game.attempt.cursor {
+    :slot(slot) => "slot-{slot}"
+    :hole(position) => "hole-{position}"
+  })
+}
+
+// The cursor follows Tab. When it's the focus that has followed the cursor, there's nothing to do.
+pub fn follow_focus(cursor: Cursor) {
+  if cursor != game.attempt.cursor { game.choose(cursor) }
+}
+
+fn letter_of(key: Str) -> Letter? {
+  if key.size == 1 { Letter.of(key.upper_ascii()[0]) } else { none }
+}
+
+// A press here leaves the focus where it was, on the drum or the hole.
+pub view Keyboard() {
+  <div class="keyboard" role="group" aria-label="Letters" on.mousedown.prevent={}>
+    <div><Keys letters="QWERTYUIOP"/></div>
+    <div><Keys letters="ASDFGHJKL"/></div>
+    <div>
+      <Keys letters="ZXCVBNM"/>
+      <button class="plain eraser" tabindex="-1" aria-label="Erase" on.click={game.erase()}>
+        <Icon name={icons.delete}/>
+      </button>
+    </div>
+  </div>
+}
+
+view Keys(letters: Str) {
+  for letter in letters.bytes.filter_map(byte => Letter.of(byte)) {
+    <button class="plain" tabindex="-1" on.click={game.write(letter)}>"{Char(letter)}"</button>
+  }
+}

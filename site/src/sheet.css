@@ -1,0 +1,45 @@
+.sheet {
+  display: flex;
+  flex-wrap: wrap;
+  grid-area: sheet;
+  align-items: start;
+  justify-content: center;
+  gap: 6px;
+  margin: 0;
+  padding: 0;
+  list-style: none;
+}
+
+li { margin: 0 }
+
+.word {
+  display: flex;
+  gap: 2px;
+  padding: 4px 5px;
+  border-radius: 6px;
+  background: var(--paper);
+  box-shadow: 0 1px 3px #4a351a55;
+}
+
+b { display: block; min-width: 1.1rem; height: 1.8rem; font: bold 1.2rem / 1.9rem var(--font-type); text-align: center }
+
+.hole {
+  display: block;
+  width: 1.7rem;
+  border-radius: 4px;
+  background: white;
+  box-shadow: inset 0 0 0 1.5px var(--slot);
+  color: var(--slot);
+}
+
+.hole small { display: block; color: inherit; font: bold 0.65rem / 0.95rem var(--font-type); text-align: center }
+.hole[aria-pressed="true"] { outline: 2px solid var(--ink); outline-offset: 1px }
+
+.drain {
+  width: 1.2rem;
+  height: 1.2rem;
+  margin-top: 1rem;
+  border: 3px solid #3c3b40;
+  border-radius: 50%;
+  background: repeating-linear-gradient(90deg, #3c3b40 0 2px, #aaa7a3 0 4px);
+}

@@ -1,0 +1,52 @@
+// The proof sheet, which has all of the street's words together, with the drum's letters pencilled
+// in.
+import ./cursor { Cursor }
+import ./drum { glyph }
+import ./game
+import ./keyboard
+import ./street { Poster }
+
+pub view Sheet() {
+  <ol class="sheet" aria-label="The posters">
+    for number, poster in game.street.posters key number {
+      <li><Word poster={poster} number={number}/></li>
+      if game.road.squares.get(poster.end) is some(:drain) {
+        <li class="drain"><span class="sr-only">"A drain cover"</span></li>
+      }
+    }
+  </ol>
+}
+
+view Word(poster: Poster, number: Int) {
+  <div class="word">
+    for position in poster.start..poster.end {
+      if game.road.squares.get(position) is some(:printed(letter)) {
+        <b>{glyph(letter)}</b>
+      } else {
+        <Hole
+          position={position}
+          label="Poster {number + 1}, letter {position - poster.start + 1}"
+        />
+      }
+    }
+  </div>
+}
+
+view Hole(position: Size, label: Str) {
+  live here = Cursor.hole(position)
+  live slot = game.road.slot_at(position)
+  live letter = glyph(game.impression[position])
+
+  <button
+    id="hole-{position}"
+    class="plain hole slot-{@slot}"
+    aria-label={label}
+    aria-description="Slot {@slot + 1}, {if @letter.is_empty() { "empty" } else { @letter }}"
+    aria-pressed={game.attempt.cursor == @here}
+    on.click={game.choose(@here)}
+    on.focus={keyboard.follow_focus(@here)}
+  >
+    <b>{@letter}</b>
+    <small>"{@slot + 1}"</small>
+  </button>
+}
