@@ -7,7 +7,7 @@ import ./sheet { Sheet }
 view Page() {
   <main class="light" on.keydown={keyboard.press(event)}>
     <header><h1>"The Letters Come Round Again"</h1></header>
-    <Scene street={game.street}/>
+    <Scene/>
     <div class="bench">
       <Dial/>
       <Sheet/>

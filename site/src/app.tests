@@ -1,4 +1,4 @@
-import test_tabs { css, open_tab }
+import test_tabs { BrowserTab, css, open_tab }
 import ./helpers { drum_letters, sheet_letters, type_letters }
 
 with test_tabs
@@ -52,4 +52,44 @@ test "the arrow keys go round the drum, and other keys set nothing" {
   tab = open_tab("/")
   for key in ["7", "é", "ctrl+c", "left", "z", "right", "shift+b"] { tab.press(key) }
   expect drum_letters(tab) == "_B___Z"
+}
+
+// The positions of the holes that are lit up, which have to be the same in the street and the
+// sheet.
+fn lit_holes(tab: BrowserTab) -> List<Int> {
+  var lit = List<Int>()
+  for position in 0..tab.count(css(".square")) {
+    is_lit = tab.count(css("#square-{position}.lit")) == 1
+    expect is_lit == (tab.count(css("#hole-{position}.lit")) == 1)
+    if is_lit { lit.push(position) }
+  }
+
+  lit
+}
+
+test "touching a slot shows every hole that it will reach, and no other" {
+  tab = open_tab("/")
+  expected: List<List<Int>> = [[0, 6], [1], [8], [9], [10, 16], [17]]
+  for slot, holes in expected {
+    tab.click("Slot {slot + 1}")
+    expect lit_holes(tab) == holes and tab.count(css(".arrow")) == holes.size
+  }
+}
+
+test "pointing at a slot shows its holes, until the pointer leaves or a key is pressed" {
+  tab = open_tab("/")
+  tab.hover("Slot 5")
+  expect lit_holes(tab) == [10, 16]
+  tab.hover(css("h1"))
+  expect lit_holes(tab) == [0, 6]
+  tab.hover("Slot 5")
+  tab.press("p")
+  expect drum_letters(tab) == "P_____" and lit_holes(tab) == [1]
+}
+
+test "a hole in the street can be touched, and its letter is pencilled in a full turn away too" {
+  tab = open_tab("/")
+  tab.click(css("#square-16 .hole"))
+  tab.press("a")
+  expect tab.texts(css(".pencilled")) == ["", "", "", "", "", "A", "A", ""]
 }

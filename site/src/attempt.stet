@@ -3,6 +3,8 @@ import ./cursor { Cursor }
 import ./drum { Drum, Letter }
 import ./street { Street }
 
+pub type Adjustment = choose(Cursor) | step(Int) | write(Letter) | erase | empty
+
 pub type Attempt {
   pub readonly street: Street,
   pub readonly drum: Drum,
@@ -17,26 +19,26 @@ pub fn Attempt.new(street: Street, letters: Str) -> Attempt {
 
 pub fn Attempt.chosen_slot(self) -> Size { @cursor.slot_on(@street.road) }
 
-pub fn Attempt.choose(edit self, cursor: Cursor) {
-  @cursor = cursor
-  @has_just_typed = false
+pub fn Attempt.adjust(edit self, adjustment: Adjustment) {
+  match adjustment {
+    :choose(cursor) => @cursor = cursor
+    :step(steps) => @step(steps)
+    :write(letter) => {
+      @drum.set(@chosen_slot(), letter)
+      @step(1)
+    }
+    :erase => {
+      // This takes out the letter that was just typed, or else the chosen one, or the one before.
+      if @has_just_typed or @drum.slots[@chosen_slot()] is none { @step(-1) }
+      @drum.set(@chosen_slot(), none)
+    }
+    :empty => {
+      @drum = Drum.empty(@street.road.drum_size)
+      @cursor = :slot(0)
+    }
+  }
+
+  @has_just_typed = adjustment is :write(_)
 }
 
-pub fn Attempt.step(edit self, steps: Int) { @choose(@cursor.moved(@street.road, steps)) }
-
-pub fn Attempt.write(edit self, letter: Letter) {
-  @drum.set(@chosen_slot(), letter)
-  @step(1)
-  @has_just_typed = true
-}
-
-// Takes out the letter that was just typed, or else the chosen one, or else the one before that.
-pub fn Attempt.erase(edit self) {
-  if @has_just_typed or @drum.slots[@chosen_slot()] is none { @step(-1) }
-  @drum.set(@chosen_slot(), none)
-}
-
-pub fn Attempt.empty_drum(edit self) {
-  @drum = Drum.empty(@street.road.drum_size)
-  @choose(:slot(0))
-}
+fn Attempt.step(edit self, steps: Int) { @cursor = @cursor.moved(@street.road, steps) }

@@ -37,11 +37,8 @@
   transition: box-shadow 0.15s;
 }
 
-.spoke button[aria-pressed="true"] {
-  background: var(--slot);
-  box-shadow: 0 0 0 3px var(--paper), 0 0 14px 5px #ffe9a8aa;
-  color: white;
-}
+.spoke button.lit { background: var(--slot); color: white }
+.spoke button[aria-pressed="true"] { box-shadow: 0 0 0 3px var(--paper), 0 0 14px 5px #ffe9a8aa }
 
 small {
   position: absolute;

@@ -13,18 +13,21 @@ pub view Dial() {
         <button
           id="slot-{slot}"
           class="plain"
+          class.lit={game.touched_slot == slot}
           aria-label="Slot {slot + 1}"
           aria-description={if letter is none { "empty" } else { glyph(letter) }}
           aria-pressed={game.attempt.chosen_slot() == slot}
-          on.click={game.choose(here)}
+          on.click={game.adjust(:choose(here))}
           on.focus={keyboard.follow_focus(here)}
+          on.pointerenter={game.hover(slot)}
+          on.pointerleave={game.hover(none)}
         >
           <b>{glyph(letter)}</b>
           <small>"{slot + 1}"</small>
         </button>
       </div>
     }
-    <button class="plain hub" aria-label="Empty the drum" on.click={game.empty_drum()}>
+    <button class="plain hub" aria-label="Empty the drum" on.click={game.adjust(:empty)}>
       "Empty"
     </button>
   </div>

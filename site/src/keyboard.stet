@@ -7,10 +7,10 @@ import ./game
 pub fn press(event: KeyEvent) {
   if event.ctrl or event.meta or event.alt { return }
   match event.key {
-    "ArrowLeft" => game.step(-1)
-    "ArrowRight" => game.step(1)
-    "Backspace" | "Delete" => game.erase()
-    else => game.write(letter_of(event.key) else return)
+    "ArrowLeft" => game.adjust(:step(-1))
+    "ArrowRight" => game.adjust(:step(1))
+    "Backspace" | "Delete" => game.adjust(:erase)
+    else => game.adjust(:write(letter_of(event.key) else return))
   }
 
   event.prevent_default()
@@ -22,7 +22,7 @@ pub fn press(event: KeyEvent) {
 
 // The cursor follows Tab. When it's the focus that has followed the cursor, there's nothing to do.
 pub fn follow_focus(cursor: Cursor) {
-  if cursor != game.attempt.cursor { game.choose(cursor) }
+  if cursor != game.attempt.cursor { game.adjust(:choose(cursor)) }
 }
 
 fn letter_of(key: Str) -> Letter? {
@@ -36,7 +36,7 @@ pub view Keyboard() {
     <div><Keys letters="ASDFGHJKL"/></div>
     <div>
       <Keys letters="ZXCVBNM"/>
-      <button class="plain eraser" tabindex="-1" aria-label="Erase" on.click={game.erase()}>
+      <button class="plain eraser" tabindex="-1" aria-label="Erase" on.click={game.adjust(:erase)}>
         <Icon name={icons.delete}/>
       </button>
     </div>
@@ -45,6 +45,8 @@ pub view Keyboard() {
 
 view Keys(letters: Str) {
   for letter in letters.bytes.filter_map(byte => Letter.of(byte)) {
-    <button class="plain" tabindex="-1" on.click={game.write(letter)}>"{Char(letter)}"</button>
+    <button class="plain" tabindex="-1" on.click={game.adjust(:write(letter))}>
+      "{Char(letter)}"
+    </button>
   }
 }

@@ -7,10 +7,23 @@
 svg { display: block; width: 100%; max-width: none; height: clamp(300px, 100dvh - 375px, 36vw) }
 
 .letter { fill: var(--ink); font: bold 39px var(--font-type) }
-.hole { fill: color-mix(in srgb, var(--slot) 10%, white); stroke: var(--slot); stroke-width: 2; stroke-dasharray: 5 4 }
+.pencilled { fill: var(--pencil); font: italic 32px var(--font-sans) }
+.hole { cursor: pointer }
+.hole rect { fill: color-mix(in srgb, var(--slot) 10%, white); stroke: var(--slot); stroke-width: 2; stroke-dasharray: 5 4 }
 .kerbstone { fill: #ece4d0 }
 .kerb-number { fill: var(--slot); font: bold 21px var(--font-type) }
 .drain { fill: #2f2e33; stroke: #aaa7a3; stroke-width: 3; stroke-linecap: round }
+.skipped { text-decoration: line-through; opacity: 0.55 }
+
+.lit .hole rect { fill: color-mix(in srgb, var(--slot) 26%, white); stroke-width: 5; stroke-dasharray: none }
+.lit .pencilled { fill: var(--ink) }
+.lit .kerbstone { fill: var(--slot) }
+.lit .kerb-number { fill: white }
+
+.trail { fill: none; stroke-linecap: round; pointer-events: none }
+.halo { stroke: white; stroke-width: 10; stroke-dasharray: 0 16 }
+.hop { stroke: var(--slot); stroke-width: 6.5; stroke-dasharray: 0 16 }
+.arrow { fill: var(--slot); stroke: white; stroke-width: 2 }
 
 @media (width < 760px) {
   svg { height: 260px }

@@ -33,6 +33,7 @@ b { display: block; min-width: 1.1rem; height: 1.8rem; font: bold 1.2rem / 1.9re
 }
 
 .hole small { display: block; color: inherit; font: bold 0.65rem / 0.95rem var(--font-type); text-align: center }
+.hole.lit { background: var(--slot); color: white }
 .hole[aria-pressed="true"] { outline: 2px solid var(--ink); outline-offset: 1px }
 
 .drain {

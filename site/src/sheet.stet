@@ -40,11 +40,14 @@ view Hole(position: Size, label: Str) {
   <button
     id="hole-{position}"
     class="plain hole slot-{@slot}"
+    class.lit={game.reached_holes.has(position)}
     aria-label={label}
     aria-description="Slot {@slot + 1}, {if @letter.is_empty() { "empty" } else { @letter }}"
     aria-pressed={game.attempt.cursor == @here}
-    on.click={game.choose(@here)}
+    on.click={game.adjust(:choose(@here))}
     on.focus={keyboard.follow_focus(@here)}
+    on.pointerenter={game.hover(@slot)}
+    on.pointerleave={game.hover(none)}
   >
     <b>{@letter}</b>
     <small>"{@slot + 1}"</small>
