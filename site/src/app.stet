@@ -3,6 +3,7 @@ import ./game
 import ./keyboard { Keyboard }
 import ./scene { Scene }
 import ./sheet { Sheet }
+import ./whistle { Whistle }
 
 view Page() {
   <main class="light" on.keydown={keyboard.press(event)}>
@@ -12,6 +13,7 @@ view Page() {
       <Dial/>
       <Sheet/>
       <Keyboard/>
+      <Whistle/>
     </div>
   </main>
 }

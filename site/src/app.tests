@@ -32,7 +32,7 @@ test "the keys on the screen set and erase letters, and the hub empties the drum
   tab = open_tab("/")
   for target in ["Slot 4", "B", "A", "X", "Erase"] { tab.click(target) }
   expect drum_letters(tab) == "___BA_"
-  tab.click("Empty the drum")
+  tab.click("Clear the drum")
   tab.click("P")
   expect drum_letters(tab) == "P_____"
 }
@@ -91,5 +91,5 @@ test "a hole in the street can be touched, and its letter is pencilled in a full
   tab = open_tab("/")
   tab.click(css("#square-16 .hole"))
   tab.press("a")
-  expect tab.texts(css(".pencilled")) == ["", "", "", "", "", "A", "A", ""]
+  expect tab.texts(css("#scene .hole text")) == ["", "", "", "", "", "A", "A", ""]
 }

@@ -1,7 +1,11 @@
-// A go at one street, with the drum as the player has set it.
+// A go at one street, with the drum as the player has set it, and what it has printed so far.
 import ./cursor { Cursor }
 import ./drum { Drum, Letter }
 import ./street { Street }
+
+// The steamroller waits this many squares before the road's first, and runs on past its last.
+const run_up = 2.2
+const run_off = 7.0
 
 pub type Adjustment = choose(Cursor) | step(Int) | write(Letter) | erase | empty
 
@@ -10,6 +14,12 @@ pub type Attempt {
   pub readonly drum: Drum,
   pub readonly cursor: Cursor = :slot(0),
   has_just_typed: Bool = false,
+
+  // During a drive, this is the square that the drum is over.
+  travel: F64? = none,
+
+  // The words of the latest drive. A poster stays printed for as long as its word is left alone.
+  printed: List<Text> = [],
 }
   claim @drum.slots.size == @street.road.drum_size
 
@@ -20,6 +30,10 @@ pub fn Attempt.new(street: Street, letters: Str) -> Attempt {
 pub fn Attempt.chosen_slot(self) -> Size { @cursor.slot_on(@street.road) }
 
 pub fn Attempt.adjust(edit self, adjustment: Adjustment) {
+  // A drive prints one ring of letters, so nobody can swap them on the way.
+  claim if old @is_driving() { @drum == old @drum }
+
+  if @is_driving() and adjustment is not :choose(_) { return }
   match adjustment {
     :choose(cursor) => @cursor = cursor
     :step(steps) => @step(steps)
@@ -42,3 +56,37 @@ pub fn Attempt.adjust(edit self, adjustment: Adjustment) {
 }
 
 fn Attempt.step(edit self, steps: Int) { @cursor = @cursor.moved(@street.road, steps) }
+
+pub fn Attempt.is_driving(self) -> Bool { @travel is not none }
+
+pub fn Attempt.position(self) -> F64 { @travel else -run_up }
+
+// The square that the drum is nearest to, or none if it's off the end of the posters.
+pub fn Attempt.square_underneath(self) -> Size? {
+  nearest = try Size.of(try @position().round().to_int())
+  if nearest < @street.road.squares.size { nearest } else { none }
+}
+
+pub fn Attempt.set_off(edit self) {
+  @travel = -run_up
+  @printed = @street.words(@drum)
+}
+
+pub fn Attempt.advance(edit self, squares: F64) {
+  reached = (@travel else return) + squares
+  @travel = if reached < F64(@street.road.squares.size) + run_off { reached } else { none }
+}
+
+// For each square, whether the drum has printed what it says now.
+pub fn Attempt.ink(self) -> List<Bool> {
+  var ink = List.filled(@street.road.squares.size, false)
+  for number, word in @street.words(@drum) {
+    if @printed.get(number) != word { continue }
+    poster = @street.posters[number]
+    for position in poster.start..poster.end {
+      ink[position] = not @is_driving() or @position() >= F64(position)
+    }
+  }
+
+  ink
+}

@@ -9,7 +9,7 @@
   box-shadow: 0 5px 12px #4a351a66;
 }
 
-.spoke { position: absolute; inset: 50%; rotate: var(--angle) }
+.spoke { position: absolute; inset: 50%; rotate: calc(var(--angle) + var(--turn)) }
 
 .spoke::before {
   content: "";
@@ -33,7 +33,7 @@
   background: var(--paper);
   font: bold calc(var(--size) * 0.105) / 1 var(--font-type);
   translate: -50% -50%;
-  rotate: calc(-1 * var(--angle));
+  rotate: calc(-1 * (var(--angle) + var(--turn)));
   transition: box-shadow 0.15s;
 }
 

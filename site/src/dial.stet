@@ -6,7 +6,12 @@ import ./keyboard
 import ./layout { angle_of }
 
 pub view Dial() {
-  <div class="dial" role="group" aria-label="The drum">
+  // It turns along with the steamroller's drum, and stops when it's next the right way up.
+  live size = game.road.drum_size
+  live last_notch = game.road.squares.size.ceil_div(@size) * @size
+  live turn = -angle_of(game.attempt.position().clamp(0.0, F64(@last_notch)), @size)
+
+  <div class="dial" role="group" aria-label="The drum" style.--turn="{@turn}deg">
     for slot, letter in game.attempt.drum.slots key slot {
       here = Cursor.slot(slot)
       <div class="spoke slot-{slot}" style.--angle="{angle_of(F64(slot), game.road.drum_size)}deg">
@@ -19,6 +24,7 @@ pub view Dial() {
           aria-pressed={game.attempt.chosen_slot() == slot}
           on.click={game.adjust(:choose(here))}
           on.focus={keyboard.follow_focus(here)}
+          on.keydown.enter.prevent={game.pull_whistle()}
           on.pointerenter={game.hover(slot)}
           on.pointerleave={game.hover(none)}
         >
@@ -27,8 +33,8 @@ pub view Dial() {
         </button>
       </div>
     }
-    <button class="plain hub" aria-label="Empty the drum" on.click={game.adjust(:empty)}>
-      "Empty"
+    <button class="plain hub" aria-label="Clear the drum" on.click={game.adjust(:empty)}>
+      "Clear"
     </button>
   </div>
 }

@@ -1,5 +1,20 @@
 // Steps and questions that the page's tests share.
-import test_tabs { BrowserTab, css }
+import test_tabs { BrowserTab, css, open_tab, wait }
+
+// A whole drive takes less work at a low frame rate.
+pub fn open_game() -> BrowserTab {
+  tab = open_tab("/")
+  tab.set_frame_rate(10)
+  tab
+}
+
+pub fn drive_with(tab: BrowserTab, letters: Str) {
+  tab.click("Clear the drum")
+  type_letters(tab, letters)
+  tab.click("Pull the whistle")
+  tab.click("Full steam!")
+  wait(3s)
+}
 
 pub fn type_letters(tab: BrowserTab, letters: Str) {
   for letter in letters.lower_ascii().chars { tab.press("{letter}") }

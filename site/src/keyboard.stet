@@ -10,6 +10,7 @@ pub fn press(event: KeyEvent) {
     "ArrowLeft" => game.adjust(:step(-1))
     "ArrowRight" => game.adjust(:step(1))
     "Backspace" | "Delete" => game.adjust(:erase)
+    "Enter" if event.target_is_self => game.pull_whistle()
     else => game.adjust(:write(letter_of(event.key) else return))
   }
 

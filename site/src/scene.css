@@ -7,7 +7,7 @@
 svg { display: block; width: 100%; max-width: none; height: clamp(300px, 100dvh - 375px, 36vw) }
 
 .letter { fill: var(--ink); font: bold 39px var(--font-type) }
-.pencilled { fill: var(--pencil); font: italic 32px var(--font-sans) }
+.hole text { fill: var(--pencil); font: italic 36px var(--font-sans) }
 .hole { cursor: pointer }
 .hole rect { fill: color-mix(in srgb, var(--slot) 10%, white); stroke: var(--slot); stroke-width: 2; stroke-dasharray: 5 4 }
 .kerbstone { fill: #ece4d0 }
@@ -15,8 +15,11 @@ svg { display: block; width: 100%; max-width: none; height: clamp(300px, 100dvh 
 .drain { fill: #2f2e33; stroke: #aaa7a3; stroke-width: 3; stroke-linecap: round }
 .skipped { text-decoration: line-through; opacity: 0.55 }
 
+.inked rect { fill: transparent; stroke: none }
+.inked text { fill: var(--slot); font: bold 39px var(--font-type); transform-origin: 0 148px; rotate: -3deg }
+
 .lit .hole rect { fill: color-mix(in srgb, var(--slot) 26%, white); stroke-width: 5; stroke-dasharray: none }
-.lit .pencilled { fill: var(--ink) }
+.lit .hole text { fill: var(--ink) }
 .lit .kerbstone { fill: var(--slot) }
 .lit .kerb-number { fill: white }
 
@@ -28,3 +31,9 @@ svg { display: block; width: 100%; max-width: none; height: clamp(300px, 100dvh 
 @media (width < 760px) {
   svg { height: 260px }
 }
+
+@media (prefers-reduced-motion: no-preference) {
+  .inked text { animation: stamp 0.25s ease-out }
+}
+
+@keyframes stamp { from { scale: 1.7 } }

@@ -1,25 +1,38 @@
 // The picture of the street.
+import browser
 import ./drum { glyph }
 import ./game
 import ./layout { drum_radius, ground, left_of, middle_of }
 import ./poster { Packet }
 import ./road { Square }
+import ./roller { Roller }
 import ./scenery { Scenery }
 
 // There's room before the first poster for the steamroller to wait.
-const run_up = 370.0
-const run_off = 24.0
+const parking_space = 340.0
+const end_margin = 24.0
 
 // Where the street would have to be smaller than this to fit, it scrolls instead.
-const smallest_scale = 0.49
+const smallest_scale = 0.48
 
 pub view Scene() {
   live length = left_of(game.road.squares.size)
-  live width = run_up + @length + run_off
+  live start_margin = parking_space + drum_radius(game.road.drum_size)
+  live width = @start_margin + @length + end_margin
+
+  // In a narrow window, this keeps the steamroller in sight.
+  task follow_roller {
+    run while game.is_driving
+    restart on game.attempt.position()
+
+    scene = document.element("div#scene")
+    share = (@start_margin + middle_of(game.attempt.position())) / @width
+    scene.scroll_left = share * F64(scene.scroll_width) - F64(scene.client_width) * 0.7
+  }
 
   <div id="scene">
     <svg
-      viewBox="{-run_up} -290 {@width} 530"
+      viewBox="{-@start_margin} -290 {@width} 530"
       preserveAspectRatio="xMidYMax meet"
       style.min-width="{@width * smallest_scale}px"
       role="img"
@@ -30,9 +43,22 @@ pub view Scene() {
       for position, square in game.road.squares key position {
         <Paving position={position} square={square}/>
       }
-      <Trail slot={game.touched_slot}/>
+      if game.touched_slot is some(slot) { <Trail slot={slot}/> }
+      <Roller
+        drum={game.attempt.drum}
+        position={game.attempt.position()}
+        is_driving={game.is_driving}
+        jolt={jolt()}
+      />
     </svg>
   </div>
+}
+
+// How high a drain cover has thrown the drum, from 0 at its edges to 1 at its middle.
+fn jolt() -> F64 {
+  square = game.attempt.square_underneath() else return 0.0
+  offset = 2.0 * (game.attempt.position() - F64(square))
+  if game.road.squares[square] is :drain { 1.0 - offset * offset } else { 0.0 }
 }
 
 // One square of the road, and a kerbstone that has the number of the slot that will meet it.
@@ -49,12 +75,13 @@ view Paving(position: Size, square: Square) {
       :printed(letter) => <text class="letter" y="162">{glyph(letter)}</text>
       :hole => <g
         class="hole"
+        class.inked={game.ink[position]}
         on.click={game.adjust(:choose(:hole(position)))}
         on.pointerenter={game.hover(@slot)}
         on.pointerleave={game.hover(none)}
       >
         <rect x="-19" y="123" width="38" height="50" rx="6"/>
-        <text class="pencilled" y="159">{glyph(game.impression[position])}</text>
+        <text y="161">{glyph(game.impression[position])}</text>
       </g>
       :drain => <DrainCover/>
     }
@@ -63,21 +90,20 @@ view Paving(position: Size, square: Square) {
   </g>
 }
 
-// The hops that a slot makes down the street, one for each turn of the drum.
+// An arrow at each hole that the slot reaches, and a dotted hop from each to the next.
 view Trail(slot: Size) {
-  live turn = left_of(game.road.drum_size)
-  live height = 2.0 * drum_radius(game.road.drum_size)
+  live landings = game.road.reach(slot).map(position => middle_of(F64(position)))
 
-  for landing in slot..game.road.squares.size by game.road.drum_size {
-    x = middle_of(F64(landing))
-    <g class="trail slot-{slot}" transform="translate({x} {ground})">
-      if landing > slot {
-        <path class="halo" d="M{-@turn} 0A{@turn / 2.0} {@height} 0 0 1 0 0"/>
-        <path class="hop" d="M{-@turn} 0A{@turn / 2.0} {@height} 0 0 1 0 0"/>
+  <g class="trail slot-{slot}" transform="translate(0 {ground - 18.0})">
+    for i, x in @landings key i {
+      if @landings.get(i + 1) is some(next) {
+        hop = "M{x} 0C{x} -190 {next} -190 {next} 0"
+        <path class="halo" d={hop}/>
+        <path class="hop" d={hop}/>
       }
-      if game.reached_holes.has(landing) { <path class="arrow" d="M0 2l-12-20h24z"/> }
-    </g>
-  }
+      <path class="arrow" d="M{x} 20l-13-22h26z"/>
+    }
+  </g>
 }
 
 view DrainCover() {

@@ -17,7 +17,7 @@
 .stripes { stroke: #dba79d; stroke-dasharray: 16 }
 
 .pavement { fill: #d9cfb8 }
-.tarmac { fill: #5d5c61 }
+.tarmac { fill: #7b7877 }
 .far-kerb { stroke: #b3a992; stroke-width: 7; stroke-dasharray: 58 2 }
 
 .string { fill: none; stroke: #7c7262; stroke-width: 2 }

@@ -46,6 +46,7 @@ view Hole(position: Size, label: Str) {
     aria-pressed={game.attempt.cursor == @here}
     on.click={game.adjust(:choose(@here))}
     on.focus={keyboard.follow_focus(@here)}
+    on.keydown.enter.prevent={game.pull_whistle()}
     on.pointerenter={game.hover(@slot)}
     on.pointerleave={game.hover(none)}
   >

@@ -1,0 +1,72 @@
+import test_tabs { BrowserTab, css, wait }
+import ./helpers { drive_with, drum_letters, open_game, type_letters }
+
+with test_tabs
+
+fn inked(tab: BrowserTab) -> Text { tab.texts(css(".inked text")).join("") }
+
+// The first number after `name` in an element's transform.
+fn transformed(tab: BrowserTab, selector: Str, name: Str) -> F64 {
+  transform = tab.attribute(css(selector), "transform") else panic("there's no transform")
+  (_, some(rest)) = transform.cut_text("{name}(") else panic("the transform has another form")
+  rest.replace(")", " ").cut(' ').0.to_float() else panic("the transform has no number")
+}
+
+test "letters are printed one at a time, as the drum reaches them" {
+  tab = open_game()
+  type_letters(tab, "UVWXYZ")
+  tab.press("enter")
+  expect inked(tab) == ""
+  wait(1500ms)
+  expect inked(tab) == "UV"
+  wait(6s)
+  expect inked(tab) == "UVUWXYYZ" and tab.is_visible("Pull the whistle")
+}
+
+test "the slot that's drawn at the bottom of the drum is the one that the kerbstone below names" {
+  tab = open_game()
+  tab.click("Pull the whistle")
+  wait(700ms)
+  for _ in 0..18 {
+    wait(200ms)
+    x = transformed(tab, ".roller", "translate")
+    square = (x / 60.0).floor().to_int_clamped(0, 99)
+    number = tab.texts(css("#square-{square} .kerb-number"))[0].to_int() else panic("no number")
+    angle =
+      transformed(tab, ".drum", "rotate") + transformed(tab, ".drum .slot-{number - 1}", "rotate")
+    expect (angle - 360.0 * (angle / 360.0).round()).abs() <= 30.0
+  }
+}
+
+test "the letters can't be changed during a drive" {
+  tab = open_game()
+  type_letters(tab, "PEYBAR")
+  tab.click("Pull the whistle")
+  wait(1s)
+  for target in ["Slot 6", "X", "Erase", "Clear the drum"] { tab.click(target) }
+  tab.press("q")
+  wait(7s)
+  expect drum_letters(tab) == "PEYBAR" and inked(tab) == "PEPYBAAR"
+}
+
+test "a second pull hurries the drive, and the next drive is slow again" {
+  tab = open_game()
+  drive_with(tab, "PEYBAR")
+  tab.click("Pull the whistle")
+  wait(3s)
+  expect tab.is_visible("Full steam!")
+}
+
+test "Enter pulls the whistle when nothing has the focus" {
+  tab = open_game()
+  tab.press("enter")
+  expect tab.is_visible("Full steam!")
+}
+
+test "changing a letter puts fresh paper down for just the posters that it reaches" {
+  tab = open_game()
+  drive_with(tab, "PEYBAR")
+  tab.click("Slot 5")
+  tab.press("e")
+  expect inked(tab) == "PEPY"
+}
