@@ -2,12 +2,16 @@
 import ./cursor { Cursor }
 import ./drum { Drum, Letter }
 import ./street { Street }
+import ./words
 
 // The steamroller waits this many squares before the road's first, and runs on past its last.
 const run_up = 2.2
 const run_off = 7.0
 
 pub type Adjustment = choose(Cursor) | step(Int) | write(Letter) | erase | empty
+
+// What has come up on a poster.
+pub type Growth = bare | plant(word: Text) | weed(word: Text)
 
 pub type Attempt {
   pub readonly street: Street,
@@ -83,10 +87,35 @@ pub fn Attempt.ink(self) -> List<Bool> {
   for number, word in @street.words(@drum) {
     if @printed.get(number) != word { continue }
     poster = @street.posters[number]
-    for position in poster.start..poster.end {
-      ink[position] = not @is_driving() or @position() >= F64(position)
-    }
+    for position in poster.start..poster.end { ink[position] = @has_reached(position) }
   }
 
   ink
+}
+
+// Something comes up on each poster as soon as the drum has reached its last letter.
+pub fn Attempt.growth(self) -> List<Growth> {
+  spec spelled = @street.words(@drum)
+  claim result.size == spelled.size
+  claim every number, growth in result {
+    match growth {
+      :plant(word) => word == spelled[number] and words.is_word(word)
+      :weed(word) => word == spelled[number] and not words.is_word(word)
+      :bare => @is_driving() or @printed.get(number) != spelled[number]
+    }
+  }
+
+  var growth = List<Growth>()
+  for number, word in @street.words(@drum) {
+    is_printed = @printed.get(number) == word and @has_reached(@street.posters[number].end - 1)
+    growth.push(
+      if not is_printed { :bare } else if words.is_word(word) { :plant(word) } else { :weed(word) }
+    )
+  }
+
+  growth
+}
+
+fn Attempt.has_reached(self, position: Int) -> Bool {
+  not @is_driving() or @position() >= F64(position)
 }

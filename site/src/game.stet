@@ -17,6 +17,7 @@ var speed = trundle
 
 pub live is_driving = @attempt.is_driving()
 pub live ink = @attempt.ink()
+pub live growth = @attempt.growth()
 pub live street = @attempt.street
 pub live road = @street.road
 

@@ -70,3 +70,19 @@ test "changing a letter puts fresh paper down for just the posters that it reach
   tab.press("e")
   expect inked(tab) == "PEPY"
 }
+
+fn genera(tab: BrowserTab) -> List<Text> {
+  tab.texts(css("#scene .plant text")).map(name => "{name.cut(' ').0}")
+}
+
+test "each real word sprouts its own plant once the drum has finished it" {
+  tab = open_game()
+  type_letters(tab, "PEYBAT")
+  tab.press("enter")
+  wait(1s)
+  expect genera(tab).is_empty()
+  wait(1s)
+  expect genera(tab) == ["Peasia"]
+  wait(5s)
+  expect genera(tab) == ["Peasia", "Poppia", "Basilia", "Peatia"]
+}

@@ -3,6 +3,7 @@ import browser
 import ./drum { glyph }
 import ./game
 import ./layout { drum_radius, ground, left_of, middle_of }
+import ./plant { Plant }
 import ./poster { Packet }
 import ./road { Square }
 import ./roller { Roller }
@@ -43,6 +44,7 @@ pub view Scene() {
       for position, square in game.road.squares key position {
         <Paving position={position} square={square}/>
       }
+      <Garden/>
       if game.touched_slot is some(slot) { <Trail slot={slot}/> }
       <Roller
         drum={game.attempt.drum}
@@ -59,6 +61,15 @@ fn jolt() -> F64 {
   square = game.attempt.square_underneath() else return 0.0
   offset = 2.0 * (game.attempt.position() - F64(square))
   if game.road.squares[square] is :drain { 1.0 - offset * offset } else { 0.0 }
+}
+
+view Garden() {
+  for number, growth in game.growth key number {
+    poster = game.street.posters[number]
+    <g transform="translate({left_of(poster.start + poster.end) / 2.0} 100)">
+      if growth is :plant(word) { <Plant word={word}/> }
+    </g>
+  }
 }
 
 // One square of the road, and a kerbstone that has the number of the slot that will meet it.
