@@ -1,6 +1,7 @@
 import ./dial { Dial }
 import ./game
 import ./keyboard { Keyboard }
+import ./notice { Notice }
 import ./scene { Scene }
 import ./sheet { Sheet }
 import ./whistle { Whistle }
@@ -12,6 +13,7 @@ view Page() {
     <div class="bench">
       <Dial/>
       <Sheet/>
+      <Notice/>
       <Keyboard/>
       <Whistle/>
     </div>

@@ -116,6 +116,16 @@ pub fn Attempt.growth(self) -> List<Growth> {
   growth
 }
 
+pub fn Attempt.is_in_bloom(self) -> Bool {
+  // No street is won with a weed in it, and no drive that printed only real words is turned down.
+  claim if result { @street.is_solved_by(@drum) }
+  claim if not @is_driving() and @printed == @street.words(@drum) {
+    result == @street.is_solved_by(@drum)
+  }
+
+  not @is_driving() and @growth().all(growth => growth is :plant(_))
+}
+
 fn Attempt.has_reached(self, position: Int) -> Bool {
   not @is_driving() or @position() >= F64(position)
 }

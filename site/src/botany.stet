@@ -17,9 +17,11 @@ pub type Form =
   | acorn
 
 // Where a stem ends, measured from the root, and how large its head is.
-pub data Stem { x: F64, y: F64, scale: F64, hue: Int }
+pub data Stem { x: F64, y: F64, scale: F64, hue: Int = 0 }
 
 pub data Variety { form: Form, leaf_hue: Int, stems: List<Stem>, latin_name: Text }
+
+pub data Weed { habit: Text, name: Text, lean: Int, stems: List<Stem> }
 
 // A word that names a plant gets something like it, with the hue of its flowers or fruit.
 table likeness(word: Str) -> (Form, Int)? {
@@ -79,6 +81,27 @@ fn stems(edit rng: Rng, hue: Int, spread: F64) -> List<Stem> {
   }
 
   stems
+}
+
+const habits: List<Text> = [
+  "Creeping", "Lesser", "Stinking", "Common", "Hairy", "False", "Sulking", "Clinging", "Bog",
+]
+
+const weed_endings: List<Text> = ["wort", "weed", "bane", "dock"]
+
+pub fn weed_of(word: Str) -> Weed {
+  var rng = seeded_by(word)
+  var stems = List<Stem>()
+  for x in [-52.0, 6.0, 48.0] {
+    stems.push(Stem { x, y: -135.0 - 65.0 * rng.float(), scale: 0.8 + 0.4 * rng.float() })
+  }
+
+  Weed {
+    habit: pick(edit rng, habits),
+    name: "{word}{pick(edit rng, weed_endings)}",
+    lean: rng.between(-8, 8),
+    stems,
+  }
 }
 
 fn genus(word: Str) -> Text {

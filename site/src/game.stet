@@ -18,6 +18,7 @@ var speed = trundle
 pub live is_driving = @attempt.is_driving()
 pub live ink = @attempt.ink()
 pub live growth = @attempt.growth()
+pub live is_in_bloom = @attempt.is_in_bloom()
 pub live street = @attempt.street
 pub live road = @street.road
 

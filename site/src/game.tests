@@ -1,4 +1,4 @@
-import test_tabs { BrowserTab, css, wait }
+import test_tabs { BrowserTab, css, role, wait }
 import ./helpers { drive_with, drum_letters, open_game, type_letters }
 
 with test_tabs
@@ -85,4 +85,29 @@ test "each real word sprouts its own plant once the drum has finished it" {
   expect genera(tab) == ["Peasia"]
   wait(5s)
   expect genera(tab) == ["Peasia", "Poppia", "Basilia", "Peatia"]
+}
+
+test "any words from the list win the street, but only once they've been printed" {
+  tab = open_game()
+  type_letters(tab, "PEYBAK")
+  expect tab.has_text(role(:status), "The drum is full.")
+  drive_with(tab, "PEYBAK")
+  expect tab.has_text(role(:status), "High Street is in full bloom!")
+}
+
+test "nonsense comes up as labelled weeds, beside the plants" {
+  tab = open_game()
+  drive_with(tab, "PXYBAQ")
+  expect genera(tab) == ["Poppia", "Basilia"]
+  expect tab.texts(css(".weed .name")).map(name => "{name[..4]}") == ["PXAS", "PEAQ"]
+  expect tab.texts(css(".weedy b")).join("") == "PXASPEAQ"
+  expect tab.texts(css(".grown b")).join("") == "POPPYBASIL"
+  expect tab.has_text(role(:status), "The word list has no PXAS or PEAQ.")
+}
+
+test "a drum with an empty slot still rolls, and leaves a hole" {
+  tab = open_game()
+  drive_with(tab, "PEYBA")
+  expect tab.texts(css(".weed .name")).map(name => "{name[..4]}") == ["PEA_"]
+  expect tab.has_text(role(:status), "An empty slot prints nothing")
 }

@@ -8,6 +8,7 @@ import ./poster { Packet }
 import ./road { Square }
 import ./roller { Roller }
 import ./scenery { Scenery }
+import ./weed { Weed }
 
 // There's room before the first poster for the steamroller to wait.
 const parking_space = 340.0
@@ -67,7 +68,11 @@ view Garden() {
   for number, growth in game.growth key number {
     poster = game.street.posters[number]
     <g transform="translate({left_of(poster.start + poster.end) / 2.0} 100)">
-      if growth is :plant(word) { <Plant word={word}/> }
+      match growth {
+        :plant(word) => <Plant word={word}/>
+        :weed(word) => <Weed word={word}/>
+        :bare => {}
+      }
     </g>
   }
 }

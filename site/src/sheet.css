@@ -21,6 +21,9 @@ li { margin: 0 }
   box-shadow: 0 1px 3px #4a351a55;
 }
 
+.grown { background: #d8ecc4; box-shadow: 0 0 0 2px #3f7d52 }
+.weedy { background: #d5c39a; outline: 2px dashed #5a4022 }
+
 b { display: block; min-width: 1.1rem; height: 1.8rem; font: bold 1.2rem / 1.9rem var(--font-type); text-align: center }
 
 .hole {

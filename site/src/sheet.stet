@@ -18,7 +18,9 @@ pub view Sheet() {
 }
 
 view Word(poster: Poster, number: Int) {
-  <div class="word">
+  live growth = game.growth[number]
+
+  <div class="word" class.grown={@growth is :plant(_)} class.weedy={@growth is :weed(_)}>
     for position in poster.start..poster.end {
       if game.road.squares.get(position) is some(:printed(letter)) {
         <b>{glyph(letter)}</b>

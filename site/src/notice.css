@@ -1,0 +1,10 @@
+.notice {
+  display: flex;
+  grid-area: notice;
+  align-items: center;
+  justify-content: center;
+  gap: 0.75rem;
+  min-height: 2.75rem;
+}
+
+p { margin: 0; font-style: italic; line-height: 1.25; text-align: center; text-wrap: balance }

@@ -1,0 +1,32 @@
+// A line that says how things stand, and what to do next.
+import ./game
+
+pub view Notice() {
+  <div class="notice"><p role="status">{message()}</p></div>
+}
+
+fn message() -> Text {
+  if game.is_driving { return "Stand well back, please." }
+  if game.is_in_bloom { return "{game.street.name} is in full bloom!" }
+
+  weeds =
+    game.growth.filter_map(growth => if growth is :weed(word) { some(copy word) } else { none })
+  is_drum_full = game.attempt.drum.slots.all(letter => letter is not none)
+  match (weeds.is_empty(), is_drum_full) {
+    (false, true) =>
+      "Weeds! The word list has no {weeds.join(" or ")}. Change a letter and roll again."
+    (false, false) => "Weeds! An empty slot prints nothing, so fill the drum and roll again."
+    (true, true) => "The drum is full. If every word looks right, pull the whistle."
+    (true, false) => introduction()
+  }
+}
+
+fn introduction() -> Text {
+  warning = match game.street.drain_count() {
+    0 => "Each one lands again a full turn later."
+    1 => "Mind the drain cover, which skips the drum on a notch."
+    else => "Each drain cover skips the drum on a notch."
+  }
+
+  "Set {game.road.drum_size} letters on the drum to finish every word. {warning}"
+}
