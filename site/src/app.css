@@ -13,6 +13,27 @@ header {
 
 h1 { margin: 0 auto 0 0; color: inherit; font-size: clamp(1.25rem, 2.4vw, 1.8rem); font-style: italic }
 
+.stage { position: relative; overflow: hidden }
+.award { position: absolute; top: 3%; left: 2%; width: clamp(3.5rem, 7vw, 7.5rem); rotate: -9deg; filter: drop-shadow(2px 3px 2px #0006); pointer-events: none }
+
+.petal {
+  position: absolute;
+  top: -20px;
+  width: 14px;
+  height: 11px;
+  border-radius: 0 100%;
+  background: color-mix(in srgb, var(--slot) 65%, white);
+  pointer-events: none;
+}
+
+@media (prefers-reduced-motion: no-preference) {
+  .award { animation: pin 0.5s cubic-bezier(0.3, 1.4, 0.5, 1) }
+  .petal { animation: flutter 3s var(--delay) ease-in }
+}
+
+@keyframes pin { from { opacity: 0; scale: 3; rotate: 40deg } }
+@keyframes flutter { to { translate: 90px 80vh; rotate: 1 1 1 900deg } }
+
 .bench {
   display: grid;
   grid-template:

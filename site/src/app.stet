@@ -1,21 +1,41 @@
+// The page: a picture of the street, above a bench where the drum is set.
 import ./dial { Dial }
+import ./directory { Directory }
 import ./game
 import ./keyboard { Keyboard }
 import ./notice { Notice }
+import ./rosette { Rosette }
 import ./scene { Scene }
 import ./sheet { Sheet }
 import ./whistle { Whistle }
 
 view Page() {
   <main class="light" on.keydown={keyboard.press(event)}>
-    <header><h1>"The Letters Come Round Again"</h1></header>
-    <Scene/>
+    <header>
+      <h1>"The Letters Come Round Again"</h1>
+      <Directory/>
+    </header>
+    <div class="stage">
+      <Scene key={game.street_number}/>
+      if game.is_in_bloom { <Celebration/> }
+    </div>
     <div class="bench">
-      <Dial/>
-      <Sheet/>
+      <Dial key={game.street_number}/>
+      <Sheet key={game.street_number}/>
       <Notice/>
       <Keyboard/>
       <Whistle/>
     </div>
   </main>
+}
+
+view Celebration() {
+  for i in 0..40 {
+    <i
+      class="petal slot-{i % 7}"
+      style.left="{i * 37 % 100}%"
+      style.--delay="{i * 53 % 1700}ms"
+    ></i>
+  }
+  <div class="award"><Rosette/></div>
 }

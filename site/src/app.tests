@@ -1,5 +1,5 @@
 import test_tabs { BrowserTab, css, open_tab }
-import ./helpers { drum_letters, sheet_letters, type_letters }
+import ./helpers { drum_letters, sheet_letters, type_letters, visit_street }
 
 with test_tabs
 
@@ -92,4 +92,14 @@ test "a hole in the street can be touched, and its letter is pencilled in a full
   tab.click(css("#square-16 .hole"))
   tab.press("a")
   expect tab.texts(css("#scene .hole text")) == ["", "", "", "", "", "A", "A", ""]
+}
+
+test "after a drain cover, each hole gets the slot after the one that it would have had" {
+  tab = open_tab("/")
+  visit_street(tab, 7)
+  type_letters(tab, "QUVWXYZ")
+  expect sheet_letters(tab) == "TUVD" + "XARQ" + "VPPYZ" + "QAIWX" + "YZMUN"
+  expect tab.count(css("#square-8 .drain")) == 1 and tab.texts(css(".skipped")) == ["2"]
+  tab.click("Slot 2")
+  expect lit_holes(tab) == [1, 22]
 }

@@ -23,12 +23,12 @@ pub type Attempt {
   travel: F64? = none,
 
   // The words of the latest drive. A poster stays printed for as long as its word is left alone.
-  printed: List<Text> = [],
+  pub readonly printed: List<Text>,
 }
   claim @drum.slots.size == @street.road.drum_size
 
-pub fn Attempt.new(street: Street, letters: Str) -> Attempt {
-  Attempt { street, drum: Drum.spelled(letters, street.road.drum_size) }
+pub fn Attempt.new(street: Street, letters: Str, printed: [Text]) -> Attempt {
+  Attempt { street, drum: Drum.spelled(letters, street.road.drum_size), printed }
 }
 
 pub fn Attempt.chosen_slot(self) -> Size { @cursor.slot_on(@street.road) }

@@ -1,12 +1,19 @@
 // The game's state, and what the player can do to it.
+import storage
 import ./attempt { Adjustment, Attempt }
+import ./drum { spell }
+import ./progress { Progress }
 import ./town
 
 // Speeds are in squares a second.
 const trundle = 4.2
 const full_steam = 18.0
 
-pub var attempt = Attempt(town.streets[0], "")
+live saved = storage.slot("progress", Progress {})
+pub live progress = @saved.value
+
+pub var street_number: Int = town.streets.find_where(it => it.name == @progress.street) else 0
+pub var attempt = resume(@street_number)
 
 // A slot shows its holes while the pointer is over it, or until the cursor next moves.
 var hovered_slot: Size? = none
@@ -37,10 +44,43 @@ pub live reached_holes: List<Size> = if @touched_slot is some(slot) {
   []
 }
 
+pub live streets_won = town.streets.count(it => @progress.visit(it.name).is_won)
+
+// The next street that's still to be won, going round to the start of the town if need be.
+pub fn next_street() -> Int? {
+  for ahead in 1..town.streets.size {
+    number = (@street_number + ahead) % town.streets.size
+    if not @progress.visit(town.streets[number].name).is_won { return number }
+  }
+
+  none
+}
+
+fn resume(number: Int) -> Attempt {
+  visit = @progress.visit(town.streets[number].name)
+  Attempt(town.streets[number], visit.letters, visit.printed)
+}
+
+pub fn go_to(number: Int) {
+  drive.stop()
+  @street_number = number
+  @attempt = resume(number)
+  show_cursor()
+  @saved.change(it => it.street = town.streets[number].name)
+}
+
 pub fn hover(slot: Size?) { @hovered_slot = slot }
 
 pub fn adjust(adjustment: Adjustment) {
+  before = spell(@attempt.drum.slots)
   @attempt.adjust(adjustment)
+  show_cursor()
+  name = copy @street.name
+  letters = spell(@attempt.drum.slots)
+  if letters != before { @saved.change(it => it.keep_letters(name, letters)) }
+}
+
+fn show_cursor() {
   @hovered_slot = none
   @is_watching = false
 }
@@ -69,4 +109,9 @@ action drive() {
     @attempt.advance(@speed * min(now - last_frame, 100.0) / 1000.0)
     last_frame = now
   }
+
+  finished = copy @attempt
+  @saved.change(
+    it => it.record_drive(finished.street.name, finished.printed, finished.is_in_bloom())
+  )
 }

@@ -27,3 +27,9 @@ fn with_blanks(letters: [Text]) -> Text {
 pub fn drum_letters(tab: BrowserTab) -> Text { with_blanks(tab.texts(css(".dial b"))) }
 
 pub fn sheet_letters(tab: BrowserTab) -> Text { with_blanks(tab.texts(css(".sheet b"))) }
+
+// The streets are numbered from 1 here, as they are on the page.
+pub fn visit_street(tab: BrowserTab, number: Int) {
+  tab.click(css("#directory"))
+  tab.click(css("#street-{number - 1}"))
+}

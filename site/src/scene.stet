@@ -77,7 +77,8 @@ view Garden() {
   }
 }
 
-// One square of the road, and a kerbstone that has the number of the slot that will meet it.
+// One square of the road, and a kerbstone that has the number of the slot that will meet it. A hole
+// here is only for the pointer, since the proof sheet has a button for it.
 view Paving(position: Size, square: Square) {
   live slot = game.road.slot_at(position)
 
@@ -91,6 +92,7 @@ view Paving(position: Size, square: Square) {
       :printed(letter) => <text class="letter" y="162">{glyph(letter)}</text>
       :hole => <g
         class="hole"
+        role="presentation"
         class.inked={game.ink[position]}
         on.click={game.adjust(:choose(:hole(position)))}
         on.pointerenter={game.hover(@slot)}

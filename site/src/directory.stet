@@ -1,0 +1,54 @@
+// The street's nameplate, which opens a list of the whole town.
+import icons { Icon }
+import widgets/dialog
+import ./game
+import ./rosette { Rosette }
+import ./street { Street }
+import ./town
+
+pub view Directory() {
+  var is_open = false
+
+  <button class="plain nameplate" id="directory" aria-haspopup="dialog" on.click={@is_open = true}>
+    <b>{game.street.name}</b>
+    <small>"{game.street_number + 1} of {town.streets.size}"</small>
+    <Icon name={icons.chevron_down}/>
+  </button>
+  if @is_open {
+    <dialog.Dialog aria-label="The town" on.close={@is_open = false}>
+      <header>
+        <h2>"The town"</h2>
+        <p>"{game.streets_won} of {town.streets.size} streets in bloom"</p>
+        <button on.click={@is_open = false}>"Close"</button>
+      </header>
+      <div class="streets">
+        for number, street in town.streets key number {
+          <button
+            class="plain nameplate"
+            id="street-{number}"
+            aria-current={number == game.street_number}
+            on.click={
+              game.go_to(number)
+              @is_open = false
+            }
+          >
+            <span><b>{street.name}</b><small>{describe(street)}</small></span>
+            <span class="pin">
+              if game.progress.visit(street.name).is_won { <Rosette/> }
+            </span>
+          </button>
+        }
+      </div>
+    </dialog.Dialog>
+  }
+}
+
+fn describe(street: Street) -> Text {
+  letters = "{street.road.drum_size} letters"
+  drains = street.drain_count()
+  if drains == 0 {
+    letters
+  } else {
+    "{letters}, {drains.with_noun("drain cover", "drain covers")}"
+  }
+}

@@ -1,0 +1,5 @@
+.rosette { --ribbon: var(--red); display: block; width: 100% }
+.ribbon { fill: var(--ribbon) }
+.pleat { fill: color-mix(in srgb, var(--ribbon) 76%, white) }
+circle { fill: var(--paper); stroke: var(--brass); stroke-width: 4 }
+text { fill: var(--ink); font: bold 22px var(--font-type) }
