@@ -37,5 +37,5 @@ view Celebration() {
       style.--delay="{i * 53 % 1700}ms"
     ></i>
   }
-  <div class="award"><Rosette/></div>
+  if game.prize is some(prize) { <div class="award"><Rosette prize={prize}/></div> }
 }

@@ -34,7 +34,7 @@ pub view Directory() {
           >
             <span><b>{street.name}</b><small>{describe(street)}</small></span>
             <span class="pin">
-              if game.progress.visit(street.name).is_won { <Rosette/> }
+              if game.progress.visit(street.name).prize is some(prize) { <Rosette prize={prize}/> }
             </span>
           </button>
         }

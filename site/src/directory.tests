@@ -17,6 +17,28 @@ test "a street that's won gets a rosette, and leads on to the next" {
   expect tab.texts(css("#street-11 small")) == ["10 letters, 3 drain covers"]
 }
 
+test "each clue stays with its poster, even after a reload, and lowers the prize" {
+  (taken, prize) = each((0, "1st"), (1, "2nd"), (2, "2nd"), (3, "3rd"))
+  tab = open_game()
+  for poster in 2..2 + taken { tab.click("Clue for poster {poster}") }
+  tab.reload()
+  clues: List<Text> = ["Red flower of the cornfield", "The herb in pesto", "The partridge's tree"]
+  expect tab.texts(css(".clue p")) == clues[..taken]
+  drive_with(tab, "PEYBAR")
+  expect tab.texts(css(".rosette text")) == [prize]
+  tab.click("Next street")
+  expect tab.count(css(".clue p")) == 0
+}
+
+test "a rosette outlasts any clues and weeds that come after it" {
+  tab = open_game()
+  drive_with(tab, "PEYBAR")
+  tab.click("Clue for poster 1")
+  drive_with(tab, "XXXXXX")
+  drive_with(tab, "PEYBAT")
+  expect tab.texts(css(".rosette text")) == ["1st"]
+}
+
 test "a reload keeps the street, each street's letters, and what has grown" {
   tab = open_game()
   drive_with(tab, "PEYBAR")

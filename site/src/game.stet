@@ -44,13 +44,15 @@ pub live reached_holes: List<Size> = if @touched_slot is some(slot) {
   []
 }
 
-pub live streets_won = town.streets.count(it => @progress.visit(it.name).is_won)
+pub live clues = @progress.visit(@street.name).clues
+pub live prize = @progress.visit(@street.name).prize
+pub live streets_won = town.streets.count(it => @progress.is_won(it.name))
 
 // The next street that's still to be won, going round to the start of the town if need be.
 pub fn next_street() -> Int? {
   for ahead in 1..town.streets.size {
     number = (@street_number + ahead) % town.streets.size
-    if not @progress.visit(town.streets[number].name).is_won { return number }
+    if not @progress.is_won(town.streets[number].name) { return number }
   }
 
   none
@@ -83,6 +85,11 @@ pub fn adjust(adjustment: Adjustment) {
 fn show_cursor() {
   @hovered_slot = none
   @is_watching = false
+}
+
+pub fn take_clue(poster: Int) {
+  name = copy @street.name
+  @saved.change(it => it.take_clue(name, poster))
 }
 
 pub fn pull_whistle() {

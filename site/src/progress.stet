@@ -1,14 +1,51 @@
 // What the browser remembers between visits.
 import json { Json }
 
-pub data Visit { letters: Text = "", printed: List<Text> = [], is_won: Bool = false }
+pub table Prize | place: Str | title: Str {
+  first         | "1st"      | "First prize"
+  second        | "2nd"      | "Second prize"
+  third         | "3rd"      | "Third prize"
+}
+
+pub Prize is Json
+
+table prize_for(clues_taken: Size) -> Prize {
+  0     => :first
+  1..=2 => :second
+  else  => :third
+}
+
+pub data Visit {
+  letters: Text = "",
+  printed: List<Text> = [],
+
+  // These are the numbers of the posters whose clues have been read.
+  clues: List<Int> = [],
+  prize: Prize? = none,
+}
+
 pub Visit is Json
+
+fn Visit.judge(edit self, is_in_bloom: Bool) {
+  // Playing on in a street that's been won can never cost its rosette.
+  claim if old @prize is not none { @prize == old @prize }
+  claim if old @prize is none { (@prize is not none) == is_in_bloom }
+
+  if is_in_bloom and @prize is none { @prize = prize_for(@clues.size) }
+}
 
 // Streets go by their names here, so that new ones can be put anywhere in the town.
 pub data Progress { street: Text = "", visits: Map<Text, Visit> = Map() }
 pub Progress is Json
 
 pub fn Progress.visit(self, street: Str) -> Visit { @visits.get(street) else Visit {} }
+
+pub fn Progress.is_won(self, street: Str) -> Bool { @visit(street).prize is not none }
+
+pub fn Progress.take_clue(edit self, street: Str, poster: Int) {
+  edit visit = @visits.get_or_insert(street, Visit {})
+  if not visit.clues.has(poster) { visit.clues.push(poster) }
+}
 
 pub fn Progress.keep_letters(edit self, street: Str, letters: Str) {
   @visits.get_or_insert(street, Visit {}).letters = letters
@@ -17,5 +54,5 @@ pub fn Progress.keep_letters(edit self, street: Str, letters: Str) {
 pub fn Progress.record_drive(edit self, street: Str, printed: [Text], is_in_bloom: Bool) {
   edit visit = @visits.get_or_insert(street, Visit {})
   visit.printed = printed
-  if is_in_bloom { visit.is_won = true }
+  visit.judge(is_in_bloom)
 }

@@ -39,6 +39,11 @@ b { display: block; min-width: 1.1rem; height: 1.8rem; font: bold 1.2rem / 1.9re
 .hole.lit { background: var(--slot); color: white }
 .hole[aria-pressed="true"] { outline: 2px solid var(--ink); outline-offset: 1px }
 
+/* A clue wraps to its word's width, so that reading one doesn't push the words about. */
+.clue { contain: inline-size; font-size: 0.85rem; text-align: center }
+.clue p { margin: 0.25rem 0 0; line-height: 1.1 }
+.clue button { padding: 0.15rem 0.6rem; font-size: inherit }
+
 .drain {
   width: 1.2rem;
   height: 1.2rem;

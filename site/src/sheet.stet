@@ -9,7 +9,7 @@ import ./street { Poster }
 pub view Sheet() {
   <ol class="sheet" aria-label="The posters">
     for number, poster in game.street.posters key number {
-      <li><Word poster={poster} number={number}/></li>
+      <li><Word poster={poster} number={number}/><Clue poster={poster} number={number}/></li>
       if game.road.squares.get(poster.end) is some(:drain) {
         <li class="drain"><span class="sr-only">"A drain cover"</span></li>
       }
@@ -30,6 +30,23 @@ view Word(poster: Poster, number: Int) {
           label="Poster {number + 1}, letter {position - poster.start + 1}"
         />
       }
+    }
+  </div>
+}
+
+view Clue(poster: Poster, number: Int) {
+  <div class="clue" aria-live="polite">
+    if game.clues.has(number) {
+      <p>{poster.clue}</p>
+    } else {
+      <button
+        class="link"
+        aria-label="Clue for poster {number + 1}"
+        title="First prize goes to a street that's won with no clues."
+        on.click={game.take_clue(number)}
+      >
+        "Clue"
+      </button>
     }
   </div>
 }
