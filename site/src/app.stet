@@ -1,4 +1,5 @@
 // The page: a picture of the street, above a bench where the drum is set.
+import ./album { Album }
 import ./dial { Dial }
 import ./directory { Directory }
 import ./game
@@ -14,6 +15,7 @@ view Page() {
     <header>
       <h1>"The Letters Come Round Again"</h1>
       <Directory/>
+      <Album/>
     </header>
     <div class="stage">
       <Scene key={game.street_number}/>

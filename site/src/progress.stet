@@ -1,5 +1,6 @@
 // What the browser remembers between visits.
 import json { Json }
+import ./words
 
 pub table Prize | place: Str | title: Str {
   first         | "1st"      | "First prize"
@@ -35,7 +36,7 @@ fn Visit.judge(edit self, is_in_bloom: Bool) {
 }
 
 // Streets go by their names here, so that new ones can be put anywhere in the town.
-pub data Progress { street: Text = "", visits: Map<Text, Visit> = Map() }
+pub data Progress { street: Text = "", visits: Map<Text, Visit> = Map(), album: List<Text> = [] }
 pub Progress is Json
 
 pub fn Progress.visit(self, street: Str) -> Visit { @visits.get(street) else Visit {} }
@@ -55,4 +56,7 @@ pub fn Progress.record_drive(edit self, street: Str, printed: [Text], is_in_bloo
   edit visit = @visits.get_or_insert(street, Visit {})
   visit.printed = printed
   visit.judge(is_in_bloom)
+  for word in printed {
+    if words.is_word(word) and not @album.has(word) { @album.push(word) }
+  }
 }

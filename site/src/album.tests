@@ -1,0 +1,31 @@
+import test_tabs { css }
+import ./helpers { drive_with, drum_letters, open_game }
+
+with test_tabs
+
+test "an empty album says how to fill it, and keeps typing away from the drum" {
+  tab = open_game()
+  tab.click("Seed album")
+  expect tab.has_text(css("dialog"), "Every real word that you print leaves a packet here")
+  tab.press("p")
+  tab.press("escape")
+  expect tab.count(css("dialog")) == 0 and drum_letters(tab) == "______"
+}
+
+test "each real word is kept once, with the newest first, and weeds aren't kept" {
+  set_time_limit(60s)
+  tab = open_game()
+  for letters in ["PEYBAT", "PXYBAR", "PEYBAR"] { drive_with(tab, letters) }
+  tab.click("Next street")
+  drive_with(tab, "WLEMRP")
+  tab.click("Next street")
+  drive_with(tab, "LPEHOR")
+  tab.reload()
+  tab.click("Seed album")
+  expect tab.is_visible("13 varieties grown") and tab.texts(css(".tally")) == ["13"]
+  expect tab.texts(css("figcaption")).join(" ")
+    == "THORN HOLLY GRAPE LEEK LEMON GROW APPLE WORM PEAR PEAT"
+  tab.click("Older")
+  expect tab.texts(css("figcaption")) == ["BASIL", "POPPY", "PEAS"]
+  expect tab.is_visible("Page 2 of 2") and tab.is_disabled("Older")
+}
