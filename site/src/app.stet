@@ -1,4 +1,5 @@
 // The page: a picture of the street, above a bench where the drum is set.
+import icons { Icon }
 import ./album { Album }
 import ./dial { Dial }
 import ./directory { Directory }
@@ -16,6 +17,14 @@ view Page() {
       <h1>"The Letters Come Round Again"</h1>
       <Directory/>
       <Album/>
+      <button
+        class="plain tool"
+        aria-label="Sound"
+        aria-pressed={not game.is_muted}
+        on.click={game.toggle_sound()}
+      >
+        <Icon name={if game.is_muted { icons.volume_x } else { icons.volume_2 }}/>
+      </button>
     </header>
     <div class="stage">
       <Scene key={game.street_number}/>

@@ -103,3 +103,11 @@ test "after a drain cover, each hole gets the slot after the one that it would h
   tab.click("Slot 2")
   expect lit_holes(tab) == [1, 22]
 }
+
+test "the sound can be switched off, and stays off" {
+  tab = open_tab("/")
+  expect tab.attribute("Sound", "aria-pressed") == "true"
+  tab.click("Sound")
+  tab.reload()
+  expect tab.attribute("Sound", "aria-pressed") == "false"
+}

@@ -3,6 +3,7 @@ import storage
 import ./attempt { Adjustment, Attempt }
 import ./drum { spell }
 import ./progress { Progress }
+import ./sound { Sound }
 import ./town
 
 // Speeds are in squares a second.
@@ -11,6 +12,9 @@ const full_steam = 18.0
 
 live saved = storage.slot("progress", Progress {})
 pub live progress = @saved.value
+
+live muting = storage.slot("muted", false)
+pub live is_muted = @muting.value
 
 pub var street_number: Int = town.streets.find_where(it => it.name == @progress.street) else 0
 pub var attempt = resume(@street_number)
@@ -80,6 +84,7 @@ pub fn adjust(adjustment: Adjustment) {
   name = copy @street.name
   letters = spell(@attempt.drum.slots)
   if letters != before { @saved.change(it => it.keep_letters(name, letters)) }
+  if adjustment is :write(_) and not @is_driving { play(:click) }
 }
 
 fn show_cursor() {
@@ -107,18 +112,47 @@ pub fn pull_whistle() {
 action drive() {
   restart if running
 
+  play(:whistle)
   @attempt.set_off()
   var last_frame = await Window.next_frame()
   while @is_driving {
     now = await Window.next_frame()
 
     // A hidden tab gets no frames, so a long gap counts as a short one.
-    @attempt.advance(@speed * min(now - last_frame, 100.0) / 1000.0)
+    advance(@speed * min(now - last_frame, 100.0) / 1000.0)
     last_frame = now
   }
 
+  if @is_in_bloom { play(:fanfare) }
   finished = copy @attempt
   @saved.change(
     it => it.record_drive(finished.street.name, finished.printed, finished.is_in_bloom())
   )
+}
+
+// Moves the steamroller, and makes the noise of whatever it meets or raises.
+fn advance(squares: F64) {
+  square_before = @attempt.square_underneath()
+  growth_before = copy @growth
+  @attempt.advance(squares)
+
+  if @attempt.square_underneath() is some(square) and square != square_before {
+    play(match @road.squares[square] {
+      :printed(_) => :chuff
+      :hole => :stamp
+      :drain => :clank
+    })
+  }
+
+  for poster, growth in copy @growth {
+    if growth != growth_before[poster] {
+      play(if growth is :plant(_) { :chime(poster) } else { :raspberry })
+    }
+  }
+}
+
+pub fn toggle_sound() { @muting.set(not @is_muted) }
+
+fn play(noise: Sound) {
+  if not @is_muted { sound.play(noise) }
 }
