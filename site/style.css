@@ -34,7 +34,7 @@ svg text { text-anchor: middle; user-select: none }
 
 dialog { width: 52rem; max-width: 94vw; border: 5px double var(--green); background: var(--paper); color: var(--ink) }
 dialog > header { display: flex; flex-flow: row wrap; align-items: baseline; gap: 0.25rem 0.75rem }
-dialog > header h2 { margin: 0; font-size: 1.5rem; font-style: italic }
+dialog > header h2 { flex: none; margin: 0; font-size: 1.5rem; font-style: italic }
 dialog > header p { flex: 1; margin: 0 }
 
 /* A button in the page's header. */

@@ -1,4 +1,11 @@
-main { min-height: 100dvh; background: var(--old-paper); color: var(--ink); outline: none }
+main {
+  display: flex;
+  flex-direction: column;
+  min-height: 100dvh;
+  outline: none;
+  background: var(--old-paper);
+  color: var(--ink);
+}
 
 header {
   display: flex;
@@ -13,7 +20,8 @@ header {
 
 h1 { margin: 0 auto 0 0; color: inherit; font-size: clamp(1.25rem, 2.4vw, 1.8rem); font-style: italic }
 
-.stage { position: relative; overflow: hidden }
+/* The street gets whatever height the bench leaves. */
+.stage { position: relative; flex: 1; min-height: 256px; max-height: max(256px, 38vw); overflow: hidden }
 .award { position: absolute; top: 3%; left: 2%; width: clamp(3.5rem, 7vw, 7.5rem); rotate: -9deg; filter: drop-shadow(2px 3px 2px #0006); pointer-events: none }
 
 .petal {
@@ -37,20 +45,24 @@ h1 { margin: 0 auto 0 0; color: inherit; font-size: clamp(1.25rem, 2.4vw, 1.8rem
 .bench {
   display: grid;
   grid-template:
-    "dial sheet whistle"
+    "dial sheet sheet"
     "dial notice whistle"
     "dial keys whistle" / auto minmax(0, 1fr) auto;
   align-items: center;
   gap: 0.5rem 1rem;
-  max-width: 86rem;
-  margin: auto;
+  width: min(100%, 84rem);
+  margin: 0 auto;
   padding: 1rem 1.25rem;
 }
 
-@media (width < 760px) {
+@media (width < 860px) {
+  header { gap: 0.25rem; padding: 0.4rem 0.5rem }
+  h1 { width: 100%; text-align: center }
+
   .bench {
     grid-template: "notice notice" "sheet sheet" "keys keys" "dial whistle" / auto minmax(0, 1fr);
-    gap: 0.75rem 0.5rem;
+    gap: 0.5rem;
+    max-width: 34rem;
     padding: 0.5rem 0.5rem 1rem;
   }
 }

@@ -1,5 +1,6 @@
 .dial {
   --size: min(16rem, 58vw);
+  --socket: calc(var(--size) * min(0.2, 1.65 / var(--slots)));
   position: relative;
   grid-area: dial;
   width: var(--size);
@@ -25,13 +26,13 @@
   top: calc(var(--size) * 0.345);
   display: grid;
   place-items: center;
-  width: calc(var(--size) * 0.19);
-  height: calc(var(--size) * 0.19);
+  width: var(--socket);
+  height: var(--socket);
   min-height: 0;
   border: 3px solid var(--slot);
   border-radius: 50%;
   background: var(--paper);
-  font: bold calc(var(--size) * 0.105) / 1 var(--font-type);
+  font: bold calc(var(--socket) * 0.55) / 1 var(--font-type);
   translate: -50% -50%;
   rotate: calc(-1 * (var(--angle) + var(--turn)));
   transition: box-shadow 0.15s;

@@ -11,7 +11,13 @@ pub view Dial() {
   live last_notch = game.road.squares.size.ceil_div(@size) * @size
   live turn = -angle_of(game.attempt.position().clamp(0.0, F64(@last_notch)), @size)
 
-  <div class="dial" role="group" aria-label="The drum" style.--turn="{@turn}deg">
+  <div
+    class="dial"
+    role="group"
+    aria-label="The drum"
+    style.--turn="{@turn}deg"
+    style.--slots={@size}
+  >
     for slot, letter in game.attempt.drum.slots key slot {
       here = Cursor.slot(slot)
       <div class="spoke slot-{slot}" style.--angle="{angle_of(F64(slot), game.road.drum_size)}deg">

@@ -12,6 +12,10 @@
   white-space: nowrap;
 }
 
+@media (width < 860px) {
+  #directory { gap: 0.3rem; margin-right: auto; padding-inline: 0.5rem }
+}
+
 .nameplate:hover, .nameplate[aria-current="true"] { background: #fbe6a6 }
 
 b { font: bold 0.8rem var(--font-type); letter-spacing: 0.04em; text-transform: uppercase }
@@ -20,3 +24,4 @@ small { display: block; color: var(--red); font-size: 0.85rem }
 .streets { display: grid; grid-template-columns: repeat(auto-fill, minmax(14.5rem, 1fr)); gap: 0.6rem }
 .streets .nameplate { min-height: 4.2rem }
 .pin { flex: none; width: 2.1rem }
+.terms { margin-top: 1rem; font-size: 0.95rem; font-style: italic; text-align: center }

@@ -39,6 +39,9 @@ pub view Directory() {
           </button>
         }
       </div>
+      <p class="terms">
+        "Win a street with no clues for first prize, or with one or two for second."
+      </p>
     </dialog.Dialog>
   }
 }

@@ -48,6 +48,18 @@ pub live reached_holes: List<Size> = if @touched_slot is some(slot) {
   []
 }
 
+// After a drive this is none, so that the view rests on the last plants to come up.
+pub live point_of_interest: F64? = if @is_driving {
+  @attempt.position()
+} else if @is_watching {
+  none
+} else {
+  match @attempt.cursor {
+    :hole(position) => F64(position)
+    :slot(slot) => @road.reach(slot).first().map(position => F64(position))
+  }
+}
+
 pub live clues = @progress.visit(@street.name).clues
 pub live prize = @progress.visit(@street.name).prize
 pub live streets_won = town.streets.count(it => @progress.is_won(it.name))
@@ -106,6 +118,7 @@ pub fn pull_whistle() {
   @speed = trundle
   @hovered_slot = none
   @is_watching = true
+  Window.scroll_into_view("scene")
   drive()
 }
 

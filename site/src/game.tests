@@ -1,5 +1,5 @@
 import test_tabs { BrowserTab, css, role, wait }
-import ./helpers { drive_with, drum_letters, open_game, type_letters }
+import ./helpers { drive_with, drum_letters, open_game, type_letters, visit_street }
 
 with test_tabs
 
@@ -110,4 +110,29 @@ test "a drum with an empty slot still rolls, and leaves a hole" {
   drive_with(tab, "PEYBA")
   expect tab.texts(css(".weed .name")).map(name => "{name[..4]}") == ["PEA_"]
   expect tab.has_text(role(:status), "An empty slot prints nothing")
+}
+
+fn is_on_screen(tab: BrowserTab, selector: Str) -> Bool {
+  box = tab.bounding_box(css(selector))
+  0.0 <= box.x and box.x + box.width <= 390.0 and 0.0 <= box.y
+}
+
+test "on a phone, the street scrolls to the chosen hole, and then follows the steamroller" {
+  tab = open_game()
+  tab.set_reduced_motion(true)
+  tab.resize(390, 700)
+  visit_street(tab, 12)
+  expect not tab.overflows_horizontally(css("html")) and not is_on_screen(tab, "#square-32")
+  tab.click("Poster 7, letter 2")
+  expect is_on_screen(tab, "#square-32")
+  tab.click("Pull the whistle")
+  for _ in 0..3 {
+    wait(1500ms)
+    expect is_on_screen(tab, ".drum")
+  }
+}
+
+test "no sequence of clicks and reloads breaks the page" {
+  set_time_limit(120s)
+  open_game().run_random_steps(80)
 }

@@ -1,10 +1,12 @@
 #scene {
+  position: absolute;
+  inset: 0;
   overflow: auto hidden;
   background: linear-gradient(#a9d3e2, #e6f1e8 60%);
   scrollbar-width: thin;
 }
 
-svg { display: block; width: 100%; max-width: none; height: clamp(300px, 100dvh - 375px, 36vw) }
+svg { display: block; width: 100%; max-width: none; height: 100% }
 
 .letter { fill: var(--ink); font: bold 39px var(--font-type) }
 .hole text { fill: var(--pencil); font: italic 36px var(--font-sans) }
@@ -28,11 +30,8 @@ svg { display: block; width: 100%; max-width: none; height: clamp(300px, 100dvh 
 .hop { stroke: var(--slot); stroke-width: 6.5; stroke-dasharray: 0 16 }
 .arrow { fill: var(--slot); stroke: white; stroke-width: 2 }
 
-@media (width < 760px) {
-  svg { height: 260px }
-}
-
 @media (prefers-reduced-motion: no-preference) {
+  #scene:not(.driving) { scroll-behavior: smooth }
   .inked text { animation: stamp 0.25s ease-out }
 }
 

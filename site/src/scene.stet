@@ -22,17 +22,18 @@ pub view Scene() {
   live start_margin = parking_space + drum_radius(game.road.drum_size)
   live width = @start_margin + @length + end_margin
 
-  // In a narrow window, this keeps the steamroller in sight.
-  task follow_roller {
-    run while game.is_driving
-    restart on game.attempt.position()
+  // In a narrow window, this keeps the steamroller in sight, or else the hole that's being filled.
+  task follow {
+    restart on game.point_of_interest
 
+    position = game.point_of_interest else return
+    await next_draw()
     scene = document.element("div#scene")
-    share = (@start_margin + middle_of(game.attempt.position())) / @width
+    share = (@start_margin + middle_of(position)) / @width
     scene.scroll_left = share * F64(scene.scroll_width) - F64(scene.client_width) * 0.7
   }
 
-  <div id="scene">
+  <div id="scene" class.driving={game.is_driving}>
     <svg
       viewBox="{-@start_margin} -290 {@width} 530"
       preserveAspectRatio="xMidYMax meet"

@@ -4,7 +4,7 @@
   grid-area: sheet;
   align-items: start;
   justify-content: center;
-  gap: 6px;
+  gap: 2px 8px;
   margin: 0;
   padding: 0;
   list-style: none;

@@ -1,5 +1,5 @@
 .whistle { display: grid; grid-area: whistle; justify-items: center; justify-self: center; width: min(9rem, 100%) }
-svg { width: 7.5rem; overflow: visible }
+svg { width: 5.4rem; overflow: visible }
 
 span {
   width: 9rem;
