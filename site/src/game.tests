@@ -16,6 +16,7 @@ test "letters are printed one at a time, as the drum reaches them" {
   tab = open_game()
   type_letters(tab, "UVWXYZ")
   tab.press("enter")
+  expect tab.texts(css(".drum .type")).join("") == "UVWXYZ"
   expect inked(tab) == ""
   wait(1500ms)
   expect inked(tab) == "UV"
@@ -109,6 +110,7 @@ test "a drum with an empty slot still rolls, and leaves a hole" {
   tab = open_game()
   drive_with(tab, "PEYBA")
   expect tab.texts(css(".weed .name")).map(name => "{name[..4]}") == ["PEA_"]
+  expect tab.count(css(".inked")) == 7 and tab.count(css("#square-17 .inked")) == 0
   expect tab.has_text(role(:status), "An empty slot prints nothing")
 }
 

@@ -20,7 +20,7 @@ svg { display: block; width: 100%; max-width: none; height: 100% }
 .inked rect { fill: transparent; stroke: none }
 .inked text { fill: var(--slot); font: bold 39px var(--font-type); transform-origin: 0 148px; rotate: -3deg }
 
-.lit .hole rect { fill: color-mix(in srgb, var(--slot) 26%, white); stroke-width: 5; stroke-dasharray: none }
+.lit .hole rect { fill: color-mix(in srgb, var(--slot) 26%, white); stroke: var(--slot); stroke-width: 5; stroke-dasharray: none }
 .lit .hole text { fill: var(--ink) }
 .lit .kerbstone { fill: var(--slot) }
 .lit .kerb-number { fill: white }

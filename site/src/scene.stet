@@ -94,7 +94,7 @@ view Paving(position: Size, square: Square) {
       :hole => <g
         class="hole"
         role="presentation"
-        class.inked={game.ink[position]}
+        class.inked={game.ink[position] and game.impression[position] is not none}
         on.click={game.adjust(:choose(:hole(position)))}
         on.pointerenter={game.hover(@slot)}
         on.pointerleave={game.hover(none)}

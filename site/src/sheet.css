@@ -12,6 +12,11 @@
 
 li { margin: 0 }
 
+/* The sheet spans the whistle's column too. Where there's room, this centres it over the keys. */
+@media (width >= 860px) {
+  .sheet::after { content: ""; flex: 1; max-width: 10rem; margin-left: -8px }
+}
+
 .word {
   display: flex;
   gap: 2px;
