@@ -32,12 +32,28 @@ svg text { text-anchor: middle; user-select: none }
 .slot-8 { --slot: #4a4fb8 }
 .slot-9 { --slot: #85502c }
 
-dialog { width: 52rem; max-width: 94vw; border: 5px double var(--green); background: var(--paper); color: var(--ink) }
+dialog {
+  width: 52rem;
+  max-width: 94vw;
+  border: 5px double var(--green);
+  background: var(--paper);
+  color: var(--ink);
+}
+
 dialog > header { display: flex; flex-flow: row wrap; align-items: baseline; gap: 0.25rem 0.75rem }
 dialog > header h2 { flex: none; margin: 0; font-size: 1.5rem; font-style: italic }
 dialog > header p { flex: 1; margin: 0 }
 
 /* A button in the page's header. */
-.tool { display: flex; align-items: center; gap: 0.4rem; min-height: 2.25rem; padding: 0 0.5rem; border-radius: 6px }
+
+.tool {
+  display: flex;
+  align-items: center;
+  gap: 0.4rem;
+  min-height: 2.25rem;
+  padding: 0 0.5rem;
+  border-radius: 6px;
+}
+
 .tool:hover { background: #fff2 }
 main > header > button:focus-visible { outline: 2px solid var(--brass); outline-offset: 2px }

@@ -1,5 +1,17 @@
-.tally { min-width: 1.5rem; padding: 0 0.35rem; border-radius: 1rem; background: var(--brass); color: var(--ink); text-align: center }
-.packets { display: grid; grid-template-columns: repeat(auto-fill, minmax(8.2rem, 1fr)); gap: 0.6rem }
+.tally {
+  min-width: 1.5rem;
+  padding: 0 0.35rem;
+  border-radius: 1rem;
+  background: var(--brass);
+  color: var(--ink);
+  text-align: center;
+}
+
+.packets {
+  display: grid;
+  grid-template-columns: repeat(auto-fill, minmax(8.2rem, 1fr));
+  gap: 0.6rem;
+}
 
 figure {
   margin: 0;
@@ -9,5 +21,13 @@ figure {
   background: color-mix(in srgb, var(--slot) 10%, var(--paper));
 }
 
-figcaption { margin: 0; padding-bottom: 0.2rem; color: var(--ink); font: bold 1.15rem var(--font-type); letter-spacing: 0.1em; text-align: center }
+figcaption {
+  margin: 0;
+  padding-bottom: 0.2rem;
+  color: var(--ink);
+  font: bold 1.15rem var(--font-type);
+  letter-spacing: 0.1em;
+  text-align: center;
+}
+
 nav { display: flex; align-items: center; justify-content: center; gap: 1rem }

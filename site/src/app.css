@@ -18,11 +18,32 @@ header {
   color: var(--paper);
 }
 
-h1 { margin: 0 auto 0 0; color: inherit; font-size: clamp(1.25rem, 2.4vw, 1.8rem); font-style: italic }
+h1 {
+  margin: 0 auto 0 0;
+  color: inherit;
+  font-size: clamp(1.25rem, 2.4vw, 1.8rem);
+  font-style: italic;
+}
 
 /* The street gets whatever height the bench leaves. */
-.stage { position: relative; flex: 1; min-height: 256px; max-height: max(256px, 38vw); overflow: hidden }
-.award { position: absolute; top: 3%; left: 2%; width: clamp(3.5rem, 7vw, 7.5rem); rotate: -9deg; filter: drop-shadow(2px 3px 2px #0006); pointer-events: none }
+
+.stage {
+  position: relative;
+  flex: 1;
+  min-height: 256px;
+  max-height: max(256px, 38vw);
+  overflow: hidden;
+}
+
+.award {
+  position: absolute;
+  top: 3%;
+  left: 2%;
+  width: clamp(3.5rem, 7vw, 7.5rem);
+  rotate: -9deg;
+  filter: drop-shadow(2px 3px 2px #0006);
+  pointer-events: none;
+}
 
 .petal {
   position: absolute;

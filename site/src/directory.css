@@ -21,7 +21,12 @@
 b { font: bold 0.8rem var(--font-type); letter-spacing: 0.04em; text-transform: uppercase }
 small { display: block; color: var(--red); font-size: 0.85rem }
 
-.streets { display: grid; grid-template-columns: repeat(auto-fill, minmax(14.5rem, 1fr)); gap: 0.6rem }
+.streets {
+  display: grid;
+  grid-template-columns: repeat(auto-fill, minmax(14.5rem, 1fr));
+  gap: 0.6rem;
+}
+
 .streets .nameplate { min-height: 4.2rem }
 .pin { flex: none; width: 2.1rem }
 .terms { margin-top: 1rem; font-size: 0.95rem; font-style: italic; text-align: center }

@@ -1,4 +1,9 @@
-.plant { --order: 0; pointer-events: none; stroke-linejoin: round; filter: drop-shadow(3px 4px 0 #2b262045) }
+.plant {
+  --order: 0;
+  pointer-events: none;
+  stroke-linejoin: round;
+  filter: drop-shadow(3px 4px 0 #2b262045);
+}
 
 /* --sheet is the colour of the paper that a part is cut from. */
 .head { --sheet: hsl(var(--hue) 80% 60%) }

@@ -6,7 +6,15 @@
 
 .shadow { fill: #0004 }
 .border { fill: var(--border) }
-.beads { fill: none; stroke: var(--paper); stroke-width: 3.5; stroke-dasharray: 0 8; stroke-linecap: round }
+
+.beads {
+  fill: none;
+  stroke: var(--paper);
+  stroke-width: 3.5;
+  stroke-dasharray: 0 8;
+  stroke-linecap: round;
+}
+
 .paper { fill: var(--paper) }
 .heading { fill: var(--paper); font: bold 13px var(--font-type); letter-spacing: 1px }
 .frame { fill: none; stroke: var(--border); stroke-width: 2 }

@@ -11,16 +11,35 @@ svg { display: block; width: 100%; max-width: none; height: 100% }
 .letter { fill: var(--ink); font: bold 39px var(--font-type) }
 .hole text { fill: var(--pencil); font: italic 36px var(--font-sans) }
 .hole { cursor: pointer }
-.hole rect { fill: color-mix(in srgb, var(--slot) 10%, white); stroke: var(--slot); stroke-width: 2; stroke-dasharray: 5 4 }
+
+.hole rect {
+  fill: color-mix(in srgb, var(--slot) 10%, white);
+  stroke: var(--slot);
+  stroke-width: 2;
+  stroke-dasharray: 5 4;
+}
+
 .kerbstone { fill: #ece4d0 }
 .kerb-number { fill: var(--slot); font: bold 21px var(--font-type) }
 .drain { fill: #2f2e33; stroke: #aaa7a3; stroke-width: 3; stroke-linecap: round }
 .skipped { text-decoration: line-through; opacity: 0.55 }
 
 .inked rect { fill: transparent; stroke: none }
-.inked text { fill: var(--slot); font: bold 39px var(--font-type); transform-origin: 0 148px; rotate: -3deg }
 
-.lit .hole rect { fill: color-mix(in srgb, var(--slot) 26%, white); stroke: var(--slot); stroke-width: 5; stroke-dasharray: none }
+.inked text {
+  fill: var(--slot);
+  font: bold 39px var(--font-type);
+  transform-origin: 0 148px;
+  rotate: -3deg;
+}
+
+.lit .hole rect {
+  fill: color-mix(in srgb, var(--slot) 26%, white);
+  stroke: var(--slot);
+  stroke-width: 5;
+  stroke-dasharray: none;
+}
+
 .lit .hole text { fill: var(--ink) }
 .lit .kerbstone { fill: var(--slot) }
 .lit .kerb-number { fill: white }

@@ -29,7 +29,13 @@ li { margin: 0 }
 .grown { background: #d8ecc4; box-shadow: 0 0 0 2px #3f7d52 }
 .weedy { background: #d5c39a; outline: 2px dashed #5a4022 }
 
-b { display: block; min-width: 1.1rem; height: 1.8rem; font: bold 1.2rem / 1.9rem var(--font-type); text-align: center }
+b {
+  display: block;
+  min-width: 1.1rem;
+  height: 1.8rem;
+  font: bold 1.2rem / 1.9rem var(--font-type);
+  text-align: center;
+}
 
 .hole {
   display: block;
@@ -40,7 +46,13 @@ b { display: block; min-width: 1.1rem; height: 1.8rem; font: bold 1.2rem / 1.9re
   color: var(--slot);
 }
 
-.hole small { display: block; color: inherit; font: bold 0.65rem / 0.95rem var(--font-type); text-align: center }
+.hole small {
+  display: block;
+  color: inherit;
+  font: bold 0.65rem / 0.95rem var(--font-type);
+  text-align: center;
+}
+
 .hole.lit { background: var(--slot); color: white }
 .hole[aria-pressed="true"] { outline: 2px solid var(--ink); outline-offset: 1px }
 

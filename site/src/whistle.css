@@ -1,4 +1,11 @@
-.whistle { display: grid; grid-area: whistle; justify-items: center; justify-self: center; width: min(9rem, 100%) }
+.whistle {
+  display: grid;
+  grid-area: whistle;
+  justify-items: center;
+  justify-self: center;
+  width: min(9rem, 100%);
+}
+
 svg { width: 5.4rem; overflow: visible }
 
 span {
