@@ -1,5 +1,5 @@
 import test_tabs { BrowserTab, css, open_tab }
-import ./helpers { drum_letters, sheet_letters, type_letters, visit_street }
+import ./helpers { drum_letters, middle, sheet_letters, type_letters, visit_street }
 
 with test_tabs
 
@@ -73,6 +73,8 @@ test "touching a slot shows every hole that it will reach, and no other" {
   for slot, holes in expected {
     tab.click("Slot {slot + 1}")
     expect lit_holes(tab) == holes and tab.count(css(".arrow")) == holes.size
+    last_hole = middle(tab, "#square-{holes[holes.size - 1]}")
+    expect (middle(tab, ".arrow:last-of-type") - last_hole).abs() < 2.0
   }
 }
 
@@ -100,6 +102,7 @@ test "after a drain cover, each hole gets the slot after the one that it would h
   type_letters(tab, "QUVWXYZ")
   expect sheet_letters(tab) == "TUVD" + "XARQ" + "VPPYZ" + "QAIWX" + "YZMUN"
   expect tab.count(css("#square-8 .drain")) == 1 and tab.texts(css(".skipped")) == ["2"]
+  expect tab.texts(css(".sheet > li")).find("A drain cover") == 2
   tab.click("Slot 2")
   expect lit_holes(tab) == [1, 22]
 }

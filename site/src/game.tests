@@ -1,5 +1,5 @@
 import test_tabs { BrowserTab, css, role, wait }
-import ./helpers { drive_with, drum_letters, open_game, type_letters, visit_street }
+import ./helpers { drive_with, drum_letters, middle, open_game, type_letters, visit_street }
 
 with test_tabs
 
@@ -37,6 +37,22 @@ test "the slot that's drawn at the bottom of the drum is the one that the kerbst
       transformed(tab, ".drum", "rotate") + transformed(tab, ".drum .slot-{number - 1}", "rotate")
     expect (angle - 360.0 * (angle / 360.0).round()).abs() <= 30.0
   }
+}
+
+test "the drum turns clockwise, once for every six squares" {
+  tab = open_game()
+  tab.click("Pull the whistle")
+  (x, turn) = (transformed(tab, ".roller", "translate"), transformed(tab, ".drum", "rotate"))
+  wait(2s)
+  squares = (transformed(tab, ".roller", "translate") - x) / 60.0
+  turns = (transformed(tab, ".drum", "rotate") - turn) / 360.0
+  expect squares > 6.0 and (turns - squares / 6.0).abs() < 0.001
+}
+
+test "a plant comes up in the middle of its own poster" {
+  tab = open_game()
+  drive_with(tab, "XXXBAX")
+  expect (middle(tab, ".plant text") - middle(tab, "#square-11")).abs() < 2.0
 }
 
 test "the letters can't be changed during a drive" {

@@ -33,3 +33,9 @@ pub fn visit_street(tab: BrowserTab, number: Int) {
   tab.click(css("#directory"))
   tab.click(css("#street-{number - 1}"))
 }
+
+// How far across the window an element's middle is.
+pub fn middle(tab: BrowserTab, selector: Str) -> F64 {
+  box = tab.bounding_box(css(selector))
+  box.x + box.width / 2.0
+}
