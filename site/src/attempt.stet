@@ -72,11 +72,15 @@ pub fn Attempt.square_underneath(self) -> Size? {
 }
 
 pub fn Attempt.set_off(edit self) {
+  claim @is_driving() and @drum == old @drum and @printed == @street.words(@drum)
+
   @travel = -run_up
   @printed = @street.words(@drum)
 }
 
 pub fn Attempt.advance(edit self, squares: F64) {
+  claim @drum == old @drum and @printed == old @printed
+
   reached = (@travel else return) + squares
   @travel = if reached < F64(@street.road.squares.size) + run_off { reached } else { none }
 }
