@@ -11,6 +11,15 @@ pub type Street {
   pub readonly road: Road,
   pub readonly posters: List<Poster>,
 }
+  // The posters are on the road, in order, and no two share a square.
+  claim every poster in @posters { poster.end <= @road.squares.size }
+  claim every later in 0..@posters.size {
+    every earlier in 0..later { @posters[earlier].end <= @posters[later].start }
+  }
+  // They take in every hole and printed letter and nothing else, so only drain covers part them.
+  claim every position, square in @road.squares {
+    (square is not :drain) == any poster in @posters { poster.start <= position < poster.end }
+  }
 
 // A street is written as its solution, with a small letter wherever there's to be a hole.
 pub type Piece = poster(word: Str, clue: Str) | drain
