@@ -34,6 +34,9 @@ pub fn Drum.set(edit self, slot: Int, letter: Letter?) {
 }
 
 pub fn spell(letters: [Letter?]) -> Text {
+  claim result.size == letters.size
+  claim every index, letter in letters { result[index] == (letter else blank) }
+
   var text = ""
   for letter in letters { text.push(letter else blank) }
   text

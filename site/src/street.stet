@@ -51,15 +51,48 @@ fn square_for(character: u8) -> Square {
 
 // What each poster says once this drum has been over it.
 pub fn Street.words(self, drum: Drum) -> List<Text> {
+  require drum.slots.size == @road.drum_size
+  claim never panics
+
+  // A poster's word is exactly the letters on its own squares, with a blank for an empty slot.
+  claim result.size == @posters.size
+  claim every number, poster in @posters {
+    result[number].size == poster.end - poster.start
+      and every position in poster.start..poster.end {
+        character = result[number][position - poster.start]
+        match @road.squares[position] {
+          :printed(letter) => character == letter
+          :hole => character == (drum.slots[position % drum.slots.size] else '_')
+          :drain => false
+        }
+      }
+  }
+
   impression = @road.roll(drum)
   @posters.map(poster => spell(impression[poster.start..poster.end]))
 }
 
 // A street doesn't keep its answer, so it can't prefer those words to any others in the list.
 pub fn Street.is_solved_by(self, drum: Drum) -> Bool {
+  require drum.slots.size == @road.drum_size
   claim result == every word in @words(drum) { words.is_word(word) }
+  claim never panics
 
   @words(drum).all(word => words.is_word(word))
 }
 
 pub fn Street.drain_count(self) -> Int { @road.squares.count(square => square is :drain) }
+
+// No word is spoiled without warning: a new letter in a slot changes the word on every poster that
+// has one of the slot's lit holes, and on no other.
+pub proof fn lit_posters_change(street: Street, before: Drum, after: Drum, slot: Size) {
+  require before.slots.size == street.road.drum_size and after.slots.size == street.road.drum_size
+  require every other in 0..street.road.drum_size {
+    (before.slots[other] != after.slots[other]) == (other == slot)
+  }
+
+  claim every number, poster in street.posters {
+    (street.words(before)[number] != street.words(after)[number])
+      == any position in poster.start..poster.end { street.road.reach(slot).has(position) }
+  }
+}
