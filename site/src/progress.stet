@@ -43,16 +43,49 @@ pub fn Progress.visit(self, street: Str) -> Visit { @visits.get(street) else Vis
 
 pub fn Progress.is_won(self, street: Str) -> Bool { @visit(street).prize is not none }
 
+// The player is still in the same street, and what's known of every street but one is as it was.
+spec fn keeps_other_streets(before: Progress, after: Progress, street: Str) -> Bool {
+  after.street == before.street and every other: Text {
+    other == street or after.visits.get(other) == before.visits.get(other)
+  }
+}
+
 pub fn Progress.take_clue(edit self, street: Str, poster: Int) {
+  // A clue counts once, however often it's asked for, and only against its own street.
+  spec before = old @visit(street)
+  claim @visit(street).clues
+    == if before.clues.has(poster) { before.clues } else { before.clues + [poster] }
+  claim @visit(street) == Visit { ..before, clues: @visit(street).clues }
+  claim keeps_other_streets(old self, self, street)
+
   edit visit = @visits.get_or_insert(street, Visit {})
   if not visit.clues.has(poster) { visit.clues.push(poster) }
 }
 
 pub fn Progress.keep_letters(edit self, street: Str, letters: Str) {
+  claim @visit(street) == Visit { ..old @visit(street), letters }
+  claim keeps_other_streets(old self, self, street)
+
   @visits.get_or_insert(street, Visit {}).letters = letters
 }
 
 pub fn Progress.record_drive(edit self, street: Str, printed: [Text], is_in_bloom: Bool) {
+  // The first win earns first prize with no clues, second with one or two, and third with more.
+  spec before = old @visit(street)
+  claim if is_in_bloom and before.prize is none {
+    match @visit(street).prize {
+      some(:first) => before.clues.is_empty()
+      some(:second) => 1 <= before.clues.size <= 2
+      some(:third) => before.clues.size > 2
+      none => false
+    }
+  } else {
+    @visit(street).prize == before.prize
+  }
+
+  claim @visit(street) == Visit { ..before, printed, prize: @visit(street).prize }
+  claim keeps_other_streets(old self, self, street)
+
   edit visit = @visits.get_or_insert(street, Visit {})
   visit.printed = printed
   visit.judge(is_in_bloom)
