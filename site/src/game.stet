@@ -10,7 +10,7 @@ import ./town
 const trundle = 4.2
 const full_steam = 18.0
 
-live saved = storage.slot("progress", Progress {})
+live saved = storage.slot("progress", Progress())
 pub live progress = @saved.value
 
 live muting = storage.slot("muted", false)
@@ -84,7 +84,7 @@ pub fn go_to(number: Int) {
   @street_number = number
   @attempt = resume(number)
   show_cursor()
-  @saved.change(it => it.street = town.streets[number].name)
+  @saved.change(it => it.move_to(town.streets[number].name))
 }
 
 pub fn hover(slot: Size?) { @hovered_slot = slot }

@@ -36,8 +36,43 @@ fn Visit.judge(edit self, is_in_bloom: Bool) {
 }
 
 // Streets go by their names here, so that new ones can be put anywhere in the town.
-pub data Progress { street: Text = "", visits: Map<Text, Visit> = Map(), album: List<Text> = [] }
+pub type Progress {
+  pub readonly street: Text = "",
+  visits: Map<Text, Visit> = Map(),
+  pub readonly album: List<Text> = [],
+}
+  // These are rules about changes, and not about the value. A save that broke a rule about the
+  // value would be thrown away whole, so taking a word off the list could cost a player everything.
+  claim every method { keeps_rosettes(old self, self) }
+  claim every method { keeps_packets(old @album, @album) }
+  claim every method { adds_only_new_plants(old @album, @album) }
+
 pub Progress is Json
+
+// No rosette is taken away or swapped.
+spec fn keeps_rosettes(before: Progress, after: Progress) -> Bool {
+  every street, visit in before.visits {
+    visit.prize is none or after.visit(street).prize == visit.prize
+  }
+}
+
+// No seed packet is lost or moved.
+spec fn keeps_packets(before: [Text], after: [Text]) -> Bool {
+  every number, word in before { after.get(number) == word }
+}
+
+// Each new packet has a real word, which no earlier packet has.
+spec fn adds_only_new_plants(before: [Text], after: [Text]) -> Bool {
+  every added in before.size..after.size {
+    words.is_word(after[added]) and every earlier in 0..added { after[earlier] != after[added] }
+  }
+}
+
+pub fn Progress.new() -> Progress {
+  claim result.album.is_empty() and every street: Text { not result.is_won(street) }
+
+  Progress {}
+}
 
 pub fn Progress.visit(self, street: Str) -> Visit { @visits.get(street) else Visit {} }
 
@@ -50,13 +85,19 @@ spec fn keeps_other_streets(before: Progress, after: Progress, street: Str) -> B
   }
 }
 
+pub fn Progress.move_to(edit self, street: Str) {
+  claim identical(self, Progress { ..old self, street })
+
+  @street = street
+}
+
 pub fn Progress.take_clue(edit self, street: Str, poster: Int) {
   // A clue counts once, however often it's asked for, and only against its own street.
   spec before = old @visit(street)
   claim @visit(street).clues
     == if before.clues.has(poster) { before.clues } else { before.clues + [poster] }
   claim @visit(street) == Visit { ..before, clues: @visit(street).clues }
-  claim keeps_other_streets(old self, self, street)
+  claim keeps_other_streets(old self, self, street) and @album == old @album
 
   edit visit = @visits.get_or_insert(street, Visit {})
   if not visit.clues.has(poster) { visit.clues.push(poster) }
@@ -64,7 +105,7 @@ pub fn Progress.take_clue(edit self, street: Str, poster: Int) {
 
 pub fn Progress.keep_letters(edit self, street: Str, letters: Str) {
   claim @visit(street) == Visit { ..old @visit(street), letters }
-  claim keeps_other_streets(old self, self, street)
+  claim keeps_other_streets(old self, self, street) and @album == old @album
 
   @visits.get_or_insert(street, Visit {}).letters = letters
 }
@@ -85,6 +126,11 @@ pub fn Progress.record_drive(edit self, street: Str, printed: [Text], is_in_bloo
 
   claim @visit(street) == Visit { ..before, printed, prize: @visit(street).prize }
   claim keeps_other_streets(old self, self, street)
+
+  // The album gains every real word, even from a street that isn't in bloom, and nothing else.
+  claim every word: Text {
+    @album.has(word) == ((old @album).has(word) or (printed.has(word) and words.is_word(word)))
+  }
 
   edit visit = @visits.get_or_insert(street, Visit {})
   visit.printed = printed
