@@ -26,6 +26,7 @@ pub type Attempt {
   pub readonly printed: List<Text>,
 }
   claim @drum.slots.size == @street.road.drum_size
+  claim if @travel is not none { @printed == @street.words(@drum) }
 
 pub fn Attempt.new(street: Street, letters: Str, printed: [Text]) -> Attempt {
   Attempt { street, drum: Drum.spelled(letters, street.road.drum_size), printed }
@@ -36,6 +37,26 @@ pub fn Attempt.chosen_slot(self) -> Size { @cursor.slot_on(@street.road) }
 pub fn Attempt.adjust(edit self, adjustment: Adjustment) {
   // A drive prints one ring of letters, so nobody can swap them on the way.
   claim if old @is_driving() { @drum == old @drum }
+
+  // A letter goes in the chosen slot and no other, and moving the cursor changes no letter.
+  claim if adjustment is :write(letter) and not old @is_driving() {
+    every slot, before in old @drum.slots {
+      @drum.slots[slot] == if slot == old @chosen_slot() { some(letter) } else { before }
+    }
+  }
+
+  claim if adjustment is :choose(_) | :step(_) { @drum == old @drum }
+
+  // A letter that's typed at a hole lands in that very hole.
+  claim if adjustment is :write(letter)
+      and (old @cursor) is :hole(position)
+      and @street.road.squares.get(position) is some(:hole)
+      and not old @is_driving() {
+    @street.road.roll(@drum)[position] == letter
+  }
+
+  // Nothing is printed, and so nothing is won, without a drive.
+  claim @printed == old @printed and @is_driving() == old @is_driving()
 
   if @is_driving() and adjustment is not :choose(_) { return }
   match adjustment {
@@ -87,6 +108,20 @@ pub fn Attempt.advance(edit self, squares: F64) {
 
 // For each square, whether the drum has printed what it says now.
 pub fn Attempt.ink(self) -> List<Bool> {
+  spec spelled = @street.words(@drum)
+  claim never panics
+  claim result.size == @street.road.squares.size
+  claim every number, poster in @street.posters {
+    every position in poster.start..poster.end {
+      result[position]
+        == if @travel is some(travel) {
+          travel >= F64(position)
+        } else {
+          @printed.get(number) == spelled[number]
+        }
+    }
+  }
+
   var ink = List.filled(@street.road.squares.size, false)
   for number, word in @street.words(@drum) {
     if @printed.get(number) != word { continue }
@@ -100,6 +135,7 @@ pub fn Attempt.ink(self) -> List<Bool> {
 // Something comes up on each poster as soon as the drum has reached its last letter.
 pub fn Attempt.growth(self) -> List<Growth> {
   spec spelled = @street.words(@drum)
+  claim never panics
   claim result.size == spelled.size
   claim every number, growth in result {
     match growth {
@@ -107,6 +143,15 @@ pub fn Attempt.growth(self) -> List<Growth> {
       :weed(word) => word == spelled[number] and not words.is_word(word)
       :bare => @is_driving() or @printed.get(number) != spelled[number]
     }
+  }
+
+  claim every number, poster in @street.posters {
+    (result[number] is not :bare)
+      == if @travel is some(travel) {
+        travel >= F64(poster.end - 1)
+      } else {
+        @printed.get(number) == spelled[number]
+      }
   }
 
   var growth = List<Growth>()
