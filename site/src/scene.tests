@@ -1,0 +1,93 @@
+import test_tabs { BrowserTab, css }
+import ./helpers { middle, open_game, type_letters, visit_street }
+import ./plans { Plan, plans }
+
+with test_tabs
+
+// This slot's holes are lit in the street and on the sheet, each has an arrow, and that's all.
+fn expect_lit(tab: BrowserTab, plan: Plan, slot: Int) {
+  holes = plan.holes_of(slot)
+  arrows = tab.bounding_boxes(css(".arrow"))
+  expect tab.texts(css(".dial .lit small")) == ["{slot + 1}"]
+  expect tab.count(css("#scene .lit")) == holes.size and tab.count(css(".sheet .lit")) == holes.size
+  expect arrows.size == holes.size and tab.count(css(".hop")) == holes.size - 1
+  for i, position in holes {
+    expect tab.count(css("#square-{position}.lit.slot-{slot} .hole")) == 1
+    expect tab.texts(css("#hole-{position}.lit.slot-{slot} small")) == ["{slot + 1}"]
+    expect (arrows[i].x + arrows[i].width / 2.0 - middle(tab, "#square-{position}")).abs() < 1.0
+  }
+}
+
+test "in every street, each slot lights up just the holes that get its letter" {
+  set_time_limit(120s)
+  tab = open_game()
+  tab.set_reduced_motion(true)
+  for number, plan in plans {
+    visit_street(tab, number + 1)
+    letters = "FJKQUVWXYZ"[..plan.slots]
+    expect tab.count(css(".spoke")) == plan.slots
+    for slot in reverse 0..plan.slots {
+      tab.click("Slot {slot + 1}")
+      expect_lit(tab, plan, slot)
+      type_letters(tab, letters[slot..slot + 1])
+    }
+
+    pencilled = plan.filled(letters).replace("#", "").replace(" ", "")
+    expect tab.texts(css("#scene .letter, #scene .hole text")).join("") == pencilled
+    expect tab.texts(css(".sheet b")).join("") == pencilled
+  }
+}
+
+test "pointing at any hole, or choosing it, lights up its slot's holes past three drain covers" {
+  set_time_limit(120s)
+  tab = open_game()
+  tab.set_reduced_motion(true)
+  visit_street(tab, 12)
+  plan = plans[11]
+  selector = each("#hole-N", "#square-N .hole")
+  for position, square in plan.squares().bytes {
+    slot = square.to_digit(10) else continue
+    hole = css(selector.replace("N", "{position}"))
+    tab.hover(hole)
+    expect_lit(tab, plan, slot)
+    tab.click(hole)
+    tab.hover(css("h1"))
+    expect_lit(tab, plan, slot)
+  }
+}
+
+test "on a phone, a finger can touch each slot of the biggest drum" {
+  set_time_limit(120s)
+  tab = open_game()
+  tab.set_reduced_motion(true)
+  tab.resize(390, 700)
+  visit_street(tab, 12)
+  for slot in reverse 0..10 {
+    tab.tap("Slot {slot + 1}")
+    expect_lit(tab, plans[11], slot)
+  }
+}
+
+test "every poster is drawn round its own squares, and every drain cover in its place" {
+  set_time_limit(120s)
+  tab = open_game()
+  tab.set_reduced_motion(true)
+  for number, plan in plans {
+    visit_street(tab, number + 1)
+    pieces = plan.pieces.words().list()
+    kerbstones = tab.bounding_boxes(css(".kerbstone"))
+    drawn = tab.bounding_boxes(css("#scene rect.border, #scene .drain")).sorted_by(box => box.x)
+    expect kerbstones.size == plan.squares().size and drawn.size == pieces.size
+
+    var start = 0
+    for i, piece in pieces {
+      (first, last) = (kerbstones[start], kerbstones[start + piece.size - 1])
+      expect (drawn[i].x - first.x).abs() < 2.0
+      expect (drawn[i].x + drawn[i].width - last.x - last.width).abs() < 2.0
+      start += piece.size
+    }
+
+    expect tab.texts(css(".sheet > li")).map(text => text == "A drain cover")
+      == pieces.map(piece => piece == "#")
+  }
+}
