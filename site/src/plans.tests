@@ -31,9 +31,9 @@ pub fn Plan.holes_of(self, slot: Int) -> List<Int> {
   holes
 }
 
-// The pieces, with these letters in their holes.
+// All the posters' words run together, with these letters in their holes.
 pub fn Plan.filled(self, letters: Str) -> Text {
-  var filled = copy @pieces
+  var filled = @squares().replace("#", "")
   for slot, letter in letters.bytes { filled = filled.replace("{slot}", "{Char(letter)}") }
   filled
 }

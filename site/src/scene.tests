@@ -32,7 +32,7 @@ test "in every street, each slot lights up just the holes that get its letter" {
       type_letters(tab, letters[slot..slot + 1])
     }
 
-    pencilled = plan.filled(letters).replace("#", "").replace(" ", "")
+    pencilled = plan.filled(letters)
     expect tab.texts(css("#scene .letter, #scene .hole text")).join("") == pencilled
     expect tab.texts(css(".sheet b")).join("") == pencilled
   }
