@@ -101,3 +101,68 @@ test "the whole town can be won" {
   drive_with(tab, "FRENTHPOOS")
   expect tab.has_text(role(:status), "Best in show!") and not tab.is_visible("Next street")
 }
+
+// For each street, a drum that isn't the one that its clues point to, and the words that it prints.
+const other_solutions: List<(Text, Text)> = [
+  ("PEYBAS", "PEAS POPPY BASIL PEAS"),
+  ("FLEMOM", "FORM AMPLE GOOF LEMON"),
+  ("LDEHOR", "LEEK GRADE HOLLY THORN DEAR"),
+  ("SIGART", "SUGAR TWIG ROTS PEAR TOIL VATS"),
+  ("NPLACWE", "LILAC WENCH ACORN PLUG WEAN"),
+  ("ALEMTTS", "STEM TEST LEMON SALAD STRAW MITT"),
+  ("NOAVELE", "TOAD EARN APPLE NAIVE LEMON"),
+  ("MIPENTU", "MELON TULIP PLUM SCENT GRIPE"),
+  ("PLRATEAS", "BLEAT WASP PRATE SPARK PEAR PLAY"),
+  ("CRAROOLI", "CRAZE LILY GROVE SCRAG OLIVE BROOM"),
+  ("PYNORNSON", "PONY MASON ACORN SOPPY BARN OILY NOW"),
+  ("CLENEHPOOS", "CLOG SPOON SCENE PEAS CLOSE GOOSE BENCH"),
+]
+
+test "every street can be won with words other than its own answer" {
+  set_time_limit(180s)
+  tab = open_game()
+  var grown = Set<Text>()
+  for number, (letters, printed) in other_solutions {
+    if number > 0 { tab.click("Next street") }
+    drive_with(tab, letters)
+    for word in printed.words() { grown.add(word) }
+    expect tab.texts(css(".grown b")).join("") == printed.replace(" ", "")
+    expect tab.count(css("#scene .plant")) == printed.words().list().size
+    expect tab.texts(css(".rosette text")) == ["1st"]
+    expect tab.texts(css(".tally")) == ["{grown.size}"]
+  }
+
+  tab.reload()
+  expect tab.has_text(role(:status), "Best in show!")
+}
+
+test "one weed on the last street's last poster wins nothing, and stays out of the album" {
+  set_time_limit(60s)
+  tab = open_game()
+  visit_street(tab, 12)
+  drive_with(tab, "CLALEHPOOS")
+  expect tab.has_text(role(:status), "The word list has no BALCH.")
+  expect tab.count(css("#scene .plant")) == 6 and tab.count(css(".weed")) == 1
+  tab.click("Seed album")
+  expect tab.texts(css("figcaption")).join(" ") == "GOOSE CLOSE PEAS SCALE SPOON CLOG"
+  tab.press("escape")
+  tab.click(css("#directory"))
+  expect tab.is_visible("0 of 12 streets in bloom")
+}
+
+test "each street's rosette goes by its own clues" {
+  set_time_limit(60s)
+  tab = open_game()
+  for poster in 1..=3 { tab.click("Clue for poster {poster}") }
+  visit_street(tab, 10)
+  tab.click("Clue for poster 5")
+  expect tab.texts(css(".clue p")) == ["Its branch means peace"]
+  drive_with(tab, "PRIROOLI")
+  expect tab.texts(css(".rosette text")) == ["2nd"]
+  visit_street(tab, 1)
+  drive_with(tab, "PEYBAL")
+  tab.reload()
+  tab.click(css("#directory"))
+  expect tab.texts(css("dialog .rosette text")) == ["3rd", "2nd"]
+  expect tab.texts(css("#street-9 .rosette text")) == ["2nd"]
+}
