@@ -26,6 +26,16 @@ test "every street can be solved with everyday words" {
   }
 }
 
+test "no street is won with any one of its slots left empty" {
+  for number, street in streets {
+    for slot in 0..street.road.drum_size {
+      var drum = Drum.spelled(solutions[number].0, street.road.drum_size)
+      drum.set(slot, none)
+      expect not street.is_solved_by(drum)
+    }
+  }
+}
+
 test "the P of PEAS lands again in the middle of the next word" {
   expect streets[0].words(Drum.spelled("P", 6)) == ["P_AS", "POPP_", "__SIL", "PE__"]
 }

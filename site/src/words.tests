@@ -14,3 +14,18 @@ test "plurals, past tenses and both sides of the Atlantic count" {
 test "nonsense, parts of words and words with blanks don't count" {
   expect not is_word(each("", "PQAS", "TULI", "PE_S", "PEAS PEAT"))
 }
+
+// With the first test, this shows that no other text of that shape counts.
+test "of all the texts of three letters or blanks, only as many count as are listed" {
+  characters = "ABCDEFGHIJKLMNOPQRSTUVWXYZ_"
+  var accepted = 0
+  for first in characters.chars {
+    for second in characters.chars {
+      for third in characters.chars {
+        if is_word("{first}{second}{third}") { accepted += 1 }
+      }
+    }
+  }
+
+  expect accepted == list.words().list().count(word => word.size == 3)
+}
