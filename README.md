@@ -13,22 +13,40 @@ It's a web page of HTML and SVG, written in Stet. Stet's pages are experimental,
 - Touch a slot on the drum, or any hole, to light up every hole that shares its letter. The kerbstones show which slot meets each square.
 - Type a letter, or use the keys on the screen. Left and Right move on, Backspace erases, and the drum's hub clears it.
 - Pull the whistle, or press Enter. Pull it again for full steam.
-- A poster's clue points to one solution, and there are usually others. Winning with no clues earns first prize, with one or two second, and with more third. The first win settles it.
+- A poster's clue points to one solution, and every street has at least one other. Winning with no clues earns first prize, with one or two second, and with more third. The first win settles it.
 - The street's nameplate lists the town, and no street is locked. Every real word from a finished drive goes in the seed album. All of this is kept in the browser.
 
 ## The rules, and how they're kept
 
-**Proved,** for any road and any drum:
+**Proved,** for any street, any drum that fits it, and any saved progress:
 
 - Letters land exactly where the turning drum puts them. It turns a notch for each letter, hole and drain cover, a hole gets the slot that's then underneath, and a printed letter never changes. A drain cover takes no ink, so it skips a slot. (road.stet)
-- The holes that a slot is said to reach are exactly the squares that a new letter in that slot would change. (road.stet)
-- A plant only comes from a word that the list accepts, and a weed only from one that it doesn't. After a drive, the street is in bloom if, and only if, the list accepts all of its words, whichever words they are. Cutting the printed road into words, and looking them up, are only tested. (attempt.stet)
-- Typing, erasing and clearing can't change the drum during a drive. (attempt.stet)
-- Judging a drive never changes a prize that's been won, and otherwise gives one just when the street is in bloom. Which prize it gives, and saving it, are only tested. (progress.stet)
+- The posters lie end to end, in order, with only drain covers between them. Every hole and printed letter is on exactly one poster, and no drain cover is on any. (street.stet)
+- A poster's word is exactly the letters on its own squares, with a blank for an empty slot. (street.stet)
+- The holes that a slot is said to reach are exactly the squares that a new letter in that slot would change. Their posters' words change, and no others. (road.stet, street.stet)
+- A typed letter goes in the chosen slot and no other, and one that's typed at a hole lands in that hole. Typing, erasing and clearing can't change the drum during a drive. (attempt.stet)
+- During a drive, a hole is inked just when the drum has reached it, and something comes up on a poster just when the drum has reached its last letter. Afterwards, a poster has its ink and its plant or weed whenever it says what was last printed on it. (attempt.stet)
+- A plant only comes from a word that the list accepts, and a weed only from one that it doesn't. After a drive, the street is in bloom if, and only if, the list accepts all of its words, whichever words they are. (attempt.stet)
+- Recording a street's first drive in bloom gives it first prize with no clues, second with one or two, and third with more. A drive that isn't in bloom gives none, and asking for a clue again doesn't count it again. (progress.stet)
+- Recording a drive, a clue or the drum's letters leaves every other street as it was. Nothing that's recorded takes away or swaps a rosette. (progress.stet)
+- Recording a drive adds to the album each of its real words that isn't there yet, once, and never a weed. Nothing that's recorded loses or moves a packet. (progress.stet)
+
+**Where the proofs stop.** Most of them are about calls that return, and don't rule out a panic. These jobs lie on either side of them, and are only tested:
+
+- Turning the words and clues in town.stet into those particular squares and posters.
+- Reading the word list, and looking a word up in it.
+- Passing clicks and keys to the rules, moving the cursor, and choosing which letter to erase.
+- Running a drive to its end, and passing its street, its words and whether it's in bloom on to be recorded.
+- Saving the progress and reading it back. A save that can be read is trusted, so a word stays in the album even if it later leaves the list.
 
 **Checked on every build:** each street in town.stet is solved by the answer that's written beside it, or the build stops. That those are everyday words is a judgement, and town.tests spells them all out.
 
-**Only tested:** what the page draws and how it responds. That includes the lit holes, the drum's turning, typing, clues, the album, reloading, two tabs at once, a phone's screen, and a game played through the whole town. The sounds are run by the tests, but nobody has listened to them.
+**Only tested:** what the page draws and how it responds.
+
+- In all twelve streets, the tests read back every slot's lit holes and arrows, the pencilled letters, and where the posters and drain covers are drawn. They're compared with the streets as they're written out in plans.tests, where a new street needs a line. (scene.tests)
+- The turning of the steamroller's drum and of the dial is measured on the screen at every square of five streets, which have drums of each size and up to three drain covers. (roller.tests)
+- The whole town is won twice, first with its own answers, and then with a different drum in every street. (directory.tests)
+- Other tests cover typing, clues, rosettes, the album, reloading, two tabs at once and a phone's screen. No test looks at a colour. The sounds are run, but nobody has listened to them.
 
 The word list, site/src/words.txt, has about 7,900 words of three to five letters, with plurals and both British and American spellings. It was written for this game and not taken from a dictionary, so it will lack some rarer words. To add one, put it anywhere in the file in capitals.
 

@@ -1,4 +1,5 @@
 import ./drum { Drum }
+import ./plans { plans }
 
 // Each street's drum, and the everyday words that its clues point to.
 const solutions: List<(Text, Text)> = [
@@ -62,3 +63,6 @@ test "the drum starts with six slots and grows, and the drain covers come later"
 
 // Progress is saved under each street's name.
 expect Set.of(streets.map(street => copy street.name)).size == streets.size
+
+// The page's tests go by the plans, so they would miss a street that had none.
+expect plans.size == streets.size
