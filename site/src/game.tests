@@ -154,3 +154,12 @@ test "no sequence of clicks and reloads breaks the page" {
   set_time_limit(120s)
   open_game().run_random_steps(80)
 }
+
+test "a letter typed in one tab doesn't wipe the letters that were set in another" {
+  (first, second) = (open_game(), open_game())
+  drive_with(first, "PEYBAR")
+  second.click("Slot 6")
+  second.press("t")
+  first.reload()
+  expect drum_letters(first) == "PEYBAT" and genera(first) == ["Peasia", "Poppia", "Basilia"]
+}
