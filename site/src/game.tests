@@ -1,3 +1,4 @@
+import random
 import test_tabs { BrowserTab, css, role, wait }
 import ./helpers { drive_with, drum_letters, middle, open_game, type_letters, visit_street }
 
@@ -162,4 +163,54 @@ test "a letter typed in one tab doesn't wipe the letters that were set in anothe
   second.press("t")
   first.reload()
   expect drum_letters(first) == "PEYBAT" and genera(first) == ["Peasia", "Poppia", "Basilia"]
+}
+
+test "however two tabs take turns, they show one drum, with every letter that either has set" {
+  set_time_limit(180s)
+  var rng = random.new(each(1, 2))
+  tabs = [open_game(), open_game()]
+  var letters = List<Text>.filled(6, "_")
+  for _ in 0..20 {
+    (tab, slot) = (tabs[rng.below(2)], rng.below(6))
+    tab.click("Slot {slot + 1}")
+    match rng.below(10) {
+      0 => tab.reload()
+      1 => {
+        tab.click("Clear the drum")
+        letters.fill("_")
+      }
+      2..=4 if letters[slot] != "_" => {
+        tab.press("backspace")
+        letters[slot] = "_"
+      }
+      else => {
+        letters[slot] = "{Char(u8('A' + rng.below(26)))}"
+        type_letters(tab, letters[slot])
+      }
+    }
+
+    for either in tabs { expect drum_letters(either) == letters.join("") }
+  }
+}
+
+test "a tab that was asleep while another set the drum catches up before it's used" {
+  (key, letters) = each(("k", "KEYBAR"), ("enter", "PEYBAR"))
+  tab = open_game()
+  tab.store(:local, "progress", `{"visits":{"High Street":{"letters":"PEYBAR"}}}`, is_heard: false)
+  tab.press(key)
+  expect drum_letters(tab) == letters
+}
+
+test "a letter that another tab sets during a drive waits for the drive to end" {
+  set_time_limit(60s)
+  (first, second) = (open_game(), open_game())
+  type_letters(first, "PEYBAR")
+  first.press("enter")
+  second.click("Slot 6")
+  second.press("x")
+  expect drum_letters(first) == "PEYBAR"
+  wait(8s)
+  expect drum_letters(first) == "PEYBAX" and drum_letters(second) == "PEYBAX"
+  first.click(css("#directory"))
+  expect first.is_visible("1 of 12 streets in bloom")
 }
