@@ -32,6 +32,19 @@ pub fn Attempt.new(street: Street, letters: Str, printed: [Text]) -> Attempt {
   Attempt { street, drum: Drum.spelled(letters, street.road.drum_size), printed }
 }
 
+// Takes up what's been saved, unless a drive is under way.
+pub fn Attempt.restore(edit self, letters: Str, printed: [Text]) {
+  claim if old @is_driving() {
+    identical(self, old self)
+  } else {
+    identical(self, Attempt { ..old self, drum: Drum.spelled(letters, @street.road.drum_size), printed })
+  }
+
+  if @is_driving() { return }
+  @drum = Drum.spelled(letters, @street.road.drum_size)
+  @printed = printed
+}
+
 pub fn Attempt.chosen_slot(self) -> Size { @cursor.slot_on(@street.road) }
 
 pub fn Attempt.adjust(edit self, adjustment: Adjustment) {

@@ -90,6 +90,20 @@ test "the game can be played when its save is damaged and there's no room for an
   expect tab.texts(css("#directory b")) == ["Potting Lane"]
 }
 
+test "what's done while there's no room to save is kept, and saved once there is" {
+  set_time_limit(60s)
+  tab = open_game()
+  type_letters(tab, "Q")
+  tab.set_storage_full(true)
+  drive_with(tab, "PEYBAR")
+  expect drum_letters(tab) == "PEYBAR"
+  tab.set_storage_full(false)
+  tab.click("Slot 6")
+  tab.press("t")
+  tab.reload()
+  expect drum_letters(tab) == "PEYBAT" and tab.texts(css(".tally")) == ["4"]
+}
+
 test "the whole town can be won" {
   set_time_limit(120s)
   tab = open_game()

@@ -42,5 +42,10 @@ pub fn spell(letters: [Letter?]) -> Text {
   text
 }
 
+// A drum that's saved as text comes back with every letter in its own slot.
+pub proof fn reads_back(drum: Drum) {
+  claim Drum.spelled(spell(drum.slots), drum.slots.size) == drum
+}
+
 // A letter as it's shown, where an empty slot shows nothing.
 pub fn glyph(letter: Letter?) -> Text { letter.map(it => "{Char(it)}") else "" }

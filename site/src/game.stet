@@ -10,7 +10,7 @@ import ./town
 const trundle = 4.2
 const full_steam = 18.0
 
-live saved = storage.slot("progress", Progress())
+live saved = storage.slot("progress", Progress(), on.outside_change: catch_up())
 pub live progress = @saved.value
 
 live muting = storage.slot("muted", false)
@@ -79,6 +79,14 @@ fn resume(number: Int) -> Attempt {
   Attempt(town.streets[number], visit.letters, visit.printed)
 }
 
+// Another tab may have played in this street. A tab that was asleep isn't told, so this also comes
+// before each use of the drum.
+fn catch_up() {
+  @saved.read_again()
+  visit = @progress.visit(@street.name)
+  @attempt.restore(visit.letters, visit.printed)
+}
+
 pub fn go_to(number: Int) {
   drive.stop()
   @street_number = number
@@ -90,6 +98,7 @@ pub fn go_to(number: Int) {
 pub fn hover(slot: Size?) { @hovered_slot = slot }
 
 pub fn adjust(adjustment: Adjustment) {
+  catch_up()
   before = spell(@attempt.drum.slots)
   @attempt.adjust(adjustment)
   show_cursor()
@@ -115,6 +124,7 @@ pub fn pull_whistle() {
     return
   }
 
+  catch_up()
   @speed = trundle
   @hovered_slot = none
   @is_watching = true
@@ -141,6 +151,7 @@ action drive() {
   @saved.change(
     it => it.record_drive(finished.street.name, finished.printed, finished.is_in_bloom())
   )
+  catch_up()
 }
 
 // Moves the steamroller, and makes the noise of whatever it meets or raises.
