@@ -64,6 +64,31 @@ test "leaving in the middle of a drive wins neither street" {
   expect tab.is_visible("0 of 12 streets in bloom")
 }
 
+test "a street is won once its last plant is up, without waiting for the steamroller to park" {
+  set_time_limit(60s)
+  tab = open_game()
+  type_letters(tab, "PEYBAR")
+  tab.press("enter")
+  wait(5s)
+  expect tab.count(css(".plant")) == 4 and tab.is_visible("Full steam!")
+  if each(true, false) { tab.reload() } else { visit_street(tab, 1) }
+  expect tab.texts(css(".rosette text")) == ["1st"] and tab.texts(css(".tally")) == ["4"]
+}
+
+test "a weed whose word has since joined the list earns its packet and the street's rosette" {
+  tab = open_game()
+  tab.store(
+    :local,
+    "progress",
+    `{"visits":{"High Street":{"letters":"PEYBAR","printed":["PEAS","POPPY","BASIL","PEAR"]}},`
+      + `"album":["PEAS","POPPY","BASIL"]}`,
+    is_heard: false,
+  )
+  tab.reload()
+  expect tab.has_text(role(:status), "High Street is in full bloom!")
+  expect tab.texts(css(".rosette text")) == ["1st"] and tab.texts(css(".tally")) == ["4"]
+}
+
 test "two tabs that win different streets at once keep both rosettes" {
   first = open_game()
   second = open_game()
