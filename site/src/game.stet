@@ -64,6 +64,13 @@ pub live clues = @progress.visit(@street.name).clues
 pub live prize = @progress.visit(@street.name).prize
 pub live streets_won = town.streets.count(it => @progress.is_won(it.name))
 
+// Whatever the player has seen come up is theirs, however it came to be there.
+tested claim every growth in @growth {
+  if growth is :plant(word) { @progress.album.has(word) }
+}
+
+tested claim if @growth.all(growth => growth is :plant(_)) { @prize is not none }
+
 // The next street that's still to be won, going round to the start of the town if need be.
 pub fn next_street() -> Int? {
   for ahead in 1..town.streets.size {
