@@ -14,7 +14,7 @@ It's a web page of HTML and SVG, written in Stet. Stet's pages are experimental,
 - Type a letter, or use the keys on the screen. Left and Right move on, Backspace erases, and the drum's hub clears it.
 - Pull the whistle, or press Enter. Pull it again for full steam.
 - A poster's clue points to one solution, and every street has at least one other. Winning with no clues earns first prize, with one or two second, and with more third. The first win settles it.
-- The street's nameplate lists the town, and no street is locked. Every real word from a finished drive goes in the seed album. All of this is kept in the browser.
+- The street's nameplate lists the town, and no street is locked. Every real word goes in the seed album as its plant comes up, and a street is won as soon as it has all its plants. All of this is kept in the browser, whose tabs share each street's drum.
 
 ## The rules, and how they're kept
 
@@ -54,7 +54,7 @@ The word list, site/src/words.txt, has about 7,900 words of three to five letter
 
 | Files | What they have |
 |-|-|
-| drum, road, street, cursor, attempt, progress, words | The rules, with no vars or views |
+| drum, road, street, cursor, attempt, progress, harvest, words | The rules, with no vars or views |
 | town, botany, layout | The streets, what each word grows into, and the picture's measurements |
 | game, sound | The state, the drive and its noises |
 | scene, scenery, poster, roller, plant, weed, rosette | The picture |

@@ -37,7 +37,11 @@ pub fn Attempt.restore(edit self, letters: Str, printed: [Text]) {
   claim if old @is_driving() {
     identical(self, old self)
   } else {
-    identical(self, Attempt { ..old self, drum: Drum.spelled(letters, @street.road.drum_size), printed })
+    identical(self, Attempt {
+      ..old self,
+      drum: Drum.spelled(letters, @street.road.drum_size),
+      printed,
+    })
   }
 
   if @is_driving() { return }

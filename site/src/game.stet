@@ -2,6 +2,7 @@
 import storage
 import ./attempt { Adjustment, Attempt }
 import ./drum { spell }
+import ./harvest { harvest }
 import ./progress { Progress }
 import ./sound { Sound }
 import ./town
@@ -70,6 +71,17 @@ tested claim every growth in @growth {
 }
 
 tested claim if @growth.all(growth => growth is :plant(_)) { @prize is not none }
+
+task keep_growth {
+  restart on @growth
+
+  grown = copy @attempt
+  var harvested = copy @progress
+  harvest(edit harvested, grown)
+
+  // With nothing to add, a save would only risk crossing with another tab's.
+  if harvested != @progress { @saved.change(it => harvest(edit it, grown)) }
+}
 
 // The next street that's still to be won, going round to the start of the town if need be.
 pub fn next_street() -> Int? {
@@ -154,10 +166,6 @@ action drive() {
   }
 
   if @is_in_bloom { play(:fanfare) }
-  finished = copy @attempt
-  @saved.change(
-    it => it.record_drive(finished.street.name, finished.printed, finished.is_in_bloom())
-  )
   catch_up()
 }
 

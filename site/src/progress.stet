@@ -135,7 +135,9 @@ pub fn Progress.record_drive(edit self, street: Str, printed: [Text], is_in_bloo
   edit visit = @visits.get_or_insert(street, Visit {})
   visit.printed = printed
   visit.judge(is_in_bloom)
-  for word in printed {
-    if words.is_word(word) and not @album.has(word) { @album.push(word) }
-  }
+  for word in printed { @keep_packet(word) }
+}
+
+pub fn Progress.keep_packet(edit self, word: Str) {
+  if words.is_word(word) and not @album.has(word) { @album.push(word) }
 }
