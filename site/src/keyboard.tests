@@ -17,3 +17,23 @@ test "coming back to the window leaves the cursor where it was" {
   tab.click("B")
   expect drum_letters(tab) == "PEYB__"
 }
+
+test "whatever had the focus, any key on either keyboard brings it to the cursor" {
+  set_time_limit(120s)
+  tab = open_game()
+  is_on_screen = each(false, true)
+  for control in [
+    "Clear the drum", "Clue for poster 1", "Sound", "Seed album", "Pull the whistle",
+    css("#directory"),
+  ] {
+    for (label, key, cursor) in [("P", "p", "Slot 2"), ("Erase", "backspace", "Slot 1")] {
+      tab.focus(control)
+      if is_on_screen { tab.click(label) } else { tab.press(key) }
+      expect tab.is_focused(cursor)
+    }
+  }
+
+  tab.click("Poster 2, letter 3")
+  if is_on_screen { tab.click("P") } else { tab.press("p") }
+  expect tab.is_focused("Poster 2, letter 5")
+}
