@@ -1,5 +1,7 @@
 // Setting letters, from a real keyboard or from the one on the screen.
+import browser
 import icons { Icon }
+import ./attempt { Adjustment }
 import ./cursor { Cursor }
 import ./drum { Letter }
 import ./game
@@ -15,10 +17,21 @@ pub fn press(event: KeyEvent) {
   }
 
   event.prevent_default()
-  Window.focus(match game.attempt.cursor {
+  Window.focus(cursor_id())
+}
+
+// The focus follows the cursor here too, but the page mustn't scroll from under a finger.
+fn press_on_screen(adjustment: Adjustment) {
+  game.adjust(adjustment)
+  button = document.get_element_by_id(cursor_id()) else panic("the cursor has no button")
+  button.focus(prevent_scroll: true)
+}
+
+fn cursor_id() -> Text {
+  match game.attempt.cursor {
     :slot(slot) => "slot-{slot}"
     :hole(position) => "hole-{position}"
-  })
+  }
 }
 
 // The cursor follows Tab. When it's the focus that has followed the cursor, there's nothing to do.
@@ -30,14 +43,19 @@ fn letter_of(key: Str) -> Letter? {
   if key.size == 1 { Letter.of(key.upper_ascii()[0]) } else { none }
 }
 
-// A press here leaves the focus where it was, on the drum or the hole.
+// These keys never take the focus themselves.
 pub view Keyboard() {
   <div class="keyboard" role="group" aria-label="Letters" on.mousedown.prevent={}>
     <div><Keys letters="QWERTYUIOP"/></div>
     <div><Keys letters="ASDFGHJKL"/></div>
     <div>
       <Keys letters="ZXCVBNM"/>
-      <button class="plain eraser" tabindex="-1" aria-label="Erase" on.click={game.adjust(:erase)}>
+      <button
+        class="plain eraser"
+        tabindex="-1"
+        aria-label="Erase"
+        on.click={press_on_screen(:erase)}
+      >
         <Icon name={icons.delete}/>
       </button>
     </div>
@@ -46,7 +64,7 @@ pub view Keyboard() {
 
 view Keys(letters: Str) {
   for letter in letters.bytes.filter_map(byte => Letter.of(byte)) {
-    <button class="plain" tabindex="-1" on.click={game.adjust(:write(letter))}>
+    <button class="plain" tabindex="-1" on.click={press_on_screen(:write(letter))}>
       "{Char(letter)}"
     </button>
   }
