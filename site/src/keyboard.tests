@@ -47,3 +47,16 @@ test "on a phone, the keys on the screen stay put while the drum is out of sight
   tab.tap("P")
   expect tab.bounding_box(css(".keyboard")) == before and drum_letters(tab) == "P_____"
 }
+
+test "in a small window, the street is in sight however the whistle is pulled" {
+  set_time_limit(60s)
+  tab = open_game()
+  tab.set_reduced_motion(true)
+  tab.resize(700, 560)
+  focused = each("", "Slot 1", "Poster 4, letter 4", "Pull the whistle")
+  if not focused.is_empty() { tab.focus(focused) }
+  tab.press("enter")
+  wait(1s)
+  street = tab.bounding_box(css("#scene"))
+  expect tab.is_visible("Full steam!") and -1.0 < street.y < 561.0 - street.height
+}
