@@ -12,7 +12,11 @@ pub fn press(event: KeyEvent) {
     "ArrowLeft" => game.adjust(:step(-1))
     "ArrowRight" => game.adjust(:step(1))
     "Backspace" | "Delete" => game.adjust(:erase)
-    "Enter" if event.target_is_self => game.pull_whistle()
+    "Enter" if event.target_is_self => {
+      // Moving the focus to the drum would scroll the street out of sight.
+      game.pull_whistle()
+      return
+    }
     else => game.adjust(:write(letter_of(event.key) else return))
   }
 
