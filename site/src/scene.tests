@@ -1,4 +1,4 @@
-import test_tabs { BrowserTab, css }
+import test_tabs { BrowserTab, css, wait }
 import ./helpers { middle, open_game, type_letters, visit_street }
 import ./plans { Plan, plans }
 
@@ -54,6 +54,22 @@ test "pointing at any hole, or choosing it, lights up its slot's holes past thre
     tab.hover(css("h1"))
     expect_lit(tab, plan, slot)
   }
+}
+
+// The last street, in a window that's narrow enough for it to scroll.
+fn open_scrolling_street() -> BrowserTab {
+  tab = open_game()
+  tab.set_reduced_motion(true)
+  tab.resize(700, 900)
+  visit_street(tab, 12)
+  tab
+}
+
+test "a hole that's clicked in a street that scrolls lights up its own slot" {
+  tab = open_scrolling_street()
+  for position in [12, 14] { tab.click(css("#square-{position} .hole")) }
+  wait(500ms)
+  expect_lit(tab, plans[11], 4)
 }
 
 test "on a phone, a finger can touch each slot of the biggest drum" {
