@@ -72,6 +72,33 @@ test "a hole that's clicked in a street that scrolls lights up its own slot" {
   expect_lit(tab, plans[11], 4)
 }
 
+test "in a street that scrolls, any hole that's clicked stays under the pointer, and lit" {
+  set_time_limit(120s)
+  tab = open_scrolling_street()
+  for position, square in plans[11].squares().bytes {
+    slot = square.to_digit(10) else continue
+    hole = "#square-{position} .hole rect"
+    tab.hover(css(hole))
+    before = middle(tab, hole)
+    tab.pointer_down()
+    tab.pointer_up()
+    wait(200ms)
+    expect (middle(tab, hole) - before).abs() < 1.0
+    expect_lit(tab, plans[11], slot)
+  }
+}
+
+test "in a street that scrolls under a resting pointer, the lit holes are the next letter's" {
+  set_time_limit(120s)
+  tab = open_scrolling_street()
+  tab.click(css("#square-0 .hole"))
+  for square in plans[11].squares().bytes {
+    expect_lit(tab, plans[11], square.to_digit(10) else continue)
+    tab.press("right")
+    wait(200ms)
+  }
+}
+
 test "on a phone, a finger can touch each slot of the biggest drum" {
   set_time_limit(120s)
   tab = open_game()
