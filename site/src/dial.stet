@@ -31,7 +31,7 @@ pub view Dial() {
           on.click={game.adjust(:choose(here))}
           on.focus={keyboard.follow_focus(here)}
           on.keydown.enter.prevent={game.pull_whistle()}
-          on.pointerenter={game.hover(slot)}
+          on.pointermove={game.hover(slot)}
           on.pointerleave={game.hover(none)}
         >
           <b>{glyph(letter)}</b>

@@ -18,6 +18,7 @@ const end_margin = 24.0
 const smallest_scale = 0.48
 
 pub view Scene() {
+  var clicked_hole: F64? = none
   live length = left_of(game.road.squares.size)
   live start_margin = parking_space + drum_radius(game.road.drum_size)
   live width = @start_margin + @length + end_margin
@@ -25,6 +26,10 @@ pub view Scene() {
   // In a narrow window, this keeps the steamroller in sight, or else the hole that's being filled.
   task follow {
     restart on game.point_of_interest
+
+    // A hole that was clicked is in sight already, and mustn't slide from under the pointer.
+    if game.point_of_interest == @clicked_hole { return }
+    @clicked_hole = none
 
     position = game.point_of_interest else return
     await next_draw()
@@ -44,7 +49,14 @@ pub view Scene() {
       <Scenery seed={game.street.name.size} length={@length.to_int_clamped(0, 9999)}/>
       for i, poster in game.street.posters key i { <Packet poster={poster} number={i}/> }
       for position, square in game.road.squares key position {
-        <Paving position={position} square={square}/>
+        <Paving
+          position={position}
+          square={square}
+          on.choose={
+            @clicked_hole = F64(position)
+            game.adjust(:choose(:hole(position)))
+          }
+        />
       }
       <Garden/>
       if game.touched_slot is some(slot) { <Trail slot={slot}/> }
@@ -80,7 +92,7 @@ view Garden() {
 
 // One square of the road, and a kerbstone that has the number of the slot that will meet it. A hole
 // here is only for the pointer, since the proof sheet has a button for it.
-view Paving(position: Size, square: Square) {
+view Paving(position: Size, square: Square, on.choose) {
   live slot = game.road.slot_at(position)
 
   <g
@@ -95,8 +107,8 @@ view Paving(position: Size, square: Square) {
         class="hole"
         role="presentation"
         class.inked={game.ink[position] and game.impression[position] is not none}
-        on.click={game.adjust(:choose(:hole(position)))}
-        on.pointerenter={game.hover(@slot)}
+        on.click={on.choose()}
+        on.pointermove={game.hover(@slot)}
         on.pointerleave={game.hover(none)}
       >
         <rect x="-19" y="123" width="38" height="50" rx="6"/>

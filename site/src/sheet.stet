@@ -66,7 +66,7 @@ view Hole(position: Size, label: Str) {
     on.click={game.adjust(:choose(@here))}
     on.focus={keyboard.follow_focus(@here)}
     on.keydown.enter.prevent={game.pull_whistle()}
-    on.pointerenter={game.hover(@slot)}
+    on.pointermove={game.hover(@slot)}
     on.pointerleave={game.hover(none)}
   >
     <b>{@letter}</b>
