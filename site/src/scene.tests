@@ -111,6 +111,21 @@ test "on a phone, a finger can touch each slot of the biggest drum" {
   }
 }
 
+// How tall a window has to be to show all of these at once.
+fn height_of(tab: BrowserTab, selectors: Str) -> F64 {
+  boxes = tab.bounding_boxes(css(selectors))
+  top = boxes.map(box => box.y).min() else panic("there's nothing to measure")
+  bottom = boxes.map(box => box.y + box.height).max() else panic("there's nothing to measure")
+  bottom - top
+}
+
+test "on a phone that's held sideways, a slot fits on the screen with its lit holes" {
+  tab = open_game()
+  tab.resize(844, 390)
+  tab.tap("Slot 1")
+  expect height_of(tab, "#slot-0, .sheet .lit") <= 390.0
+}
+
 test "every poster is drawn round its own squares, and every drain cover in its place" {
   set_time_limit(120s)
   tab = open_game()
