@@ -126,6 +126,19 @@ test "on a phone that's held sideways, a slot fits on the screen with its lit ho
   expect height_of(tab, "#slot-0, .sheet .lit") <= 390.0
 }
 
+test "in every street, all the slots and holes fit in the window together" {
+  set_time_limit(180s)
+  (width, height) = each((390, 664), (667, 375), (844, 390), (932, 430), (768, 1024), (1280, 600))
+  tab = open_game()
+  tab.set_reduced_motion(true)
+  tab.resize(width, height)
+  for number in 1..=plans.size {
+    visit_street(tab, number)
+    expect height_of(tab, ".spoke button, .sheet .hole") <= F64(height)
+    expect not tab.overflows_horizontally(css("html"))
+  }
+}
+
 test "every poster is drawn round its own squares, and every drain cover in its place" {
   set_time_limit(120s)
   tab = open_game()
