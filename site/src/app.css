@@ -87,3 +87,14 @@ h1 {
     padding: 0.5rem 0.5rem 1rem;
   }
 }
+
+/* A phone that's held sideways is too short to show a slot below its holes. */
+@media (560px <= width < 860px) and (orientation: landscape) {
+  .bench {
+    grid-template:
+      "notice notice notice"
+      "dial sheet sheet"
+      "keys keys whistle" / auto minmax(0, 1fr) auto;
+    max-width: none;
+  }
+}
