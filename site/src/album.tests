@@ -29,3 +29,11 @@ test "each real word is kept once, with the newest first, and weeds aren't kept"
   expect tab.texts(css("figcaption")) == ["BASIL", "POPPY", "PEAS"]
   expect tab.is_visible("Page 2 of 2") and tab.is_disabled("Older")
 }
+
+test "an album that was edited by hand still shows every packet" {
+  tab = open_game()
+  tab.store(:local, "progress", `{"album":["PEAS","","I","ÉCLAT","PEAS"]}`)
+  tab.click("Seed album")
+  expect tab.texts(css("figcaption")) == ["PEAS", "ÉCLAT", "I", "", "PEAS"]
+  expect tab.count(css("dialog .plant")) == 5
+}
