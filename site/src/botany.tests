@@ -7,3 +7,9 @@ test "any other word has a flower of its own" {
   expect flowers.has(variety_of("SPOON").form)
   expect variety_of("SPOON").stems != variety_of("SPOOK").stems
 }
+
+// A saved album may hold any text.
+test "any text grows a plant that has a name" (word: Text) {
+  variety = variety_of(word)
+  expect variety.stems.size == 7 and variety.latin_name.contains("ia ")
+}
