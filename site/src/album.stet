@@ -39,7 +39,7 @@ view Pages(grown: [Text]) {
   live page_count = grown.size.ceil_div(packets_per_page)
 
   <div class="packets">
-    for i, word in grown key word {
+    for i, word in grown key grown.size - i {
       if i / packets_per_page == @page {
         <figure class="slot-{(grown.size - i) % 7}">
           <svg viewBox="-165 -400 330 425" aria-hidden="true"><Plant word={word}/></svg>

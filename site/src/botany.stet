@@ -106,7 +106,8 @@ pub fn weed_of(word: Str) -> Weed {
 
 fn genus(word: Str) -> Text {
   stem = word.strip_suffix("E") else word.strip_suffix("Y") else word.strip_suffix("I") else word
-  "{stem[..1]}{stem[1..].lower_ascii()}ia"
+  initial = stem.first_bytes(1)
+  "{initial}{stem[initial.size..].lower_ascii()}ia"
 }
 
 fn seeded_by(word: Str) -> Rng {
