@@ -9,6 +9,11 @@ test "every entry is three to five capital letters, is listed once, and counts" 
 
 test "plurals, past tenses and both sides of the Atlantic count" {
   expect is_word(each("PEAS", "HOED", "RAKED", "MOULD", "MOLD", "GREY", "GRAY"))
+  expect is_word(each("GOES", "OCHRE", "OCHER", "MITRE", "MITER"))
+}
+
+test "everyday words that fit the town's posters count" {
+  expect is_word(each("ACING", "AMPED", "FILO", "GLUTE", "MAXED", "MOPEY", "PLED", "STYE", "CYCAD"))
 }
 
 test "nonsense, parts of words and words with blanks don't count" {
