@@ -48,7 +48,7 @@ It's a web page of HTML and SVG, written in Stet. Stet's pages are experimental,
 - The whole town is won twice, first with its own answers, and then with a different drum in every street. (directory.tests)
 - Other tests cover typing, clues, rosettes, the album, reloading, two tabs at once and a phone's screen. No test looks at a colour. The sounds are run, but nobody has listened to them.
 
-The word list, site/src/words.txt, has about 7,900 words of three to five letters, with plurals and both British and American spellings. It was written for this game and not taken from a dictionary, so it will lack some rarer words. To add one, put it anywhere in the file in capitals.
+The word list, site/src/words.txt, has about 8,000 words of three to five letters, with plurals and both British and American spellings. It was written for this game and not taken from a dictionary, so it will lack some rarer words. To add one, put it anywhere in the file in capitals.
 
 ## The code, in site/src
 
