@@ -27,8 +27,12 @@ pub type Attempt {
 }
   claim @drum.slots.size == @street.road.drum_size
   claim if @travel is not none { @printed == @street.words(@drum) }
+  claim every method { @street == old @street }
 
 pub fn Attempt.new(street: Street, letters: Str, printed: [Text]) -> Attempt {
+  claim result.street == street and result.printed == printed and not result.is_driving()
+  claim result.drum == Drum.spelled(letters, street.road.drum_size)
+
   Attempt { street, drum: Drum.spelled(letters, street.road.drum_size), printed }
 }
 
@@ -63,6 +67,21 @@ pub fn Attempt.adjust(edit self, adjustment: Adjustment) {
   }
 
   claim if adjustment is :choose(_) | :step(_) { @drum == old @drum }
+
+  // Erasing empties one slot, which the cursor is then on, and clearing empties them all.
+  claim if adjustment is :erase and not old @is_driving() {
+    every slot, before in old @drum.slots {
+      @drum.slots[slot] == if slot == @chosen_slot() { none } else { before }
+    }
+  }
+
+  claim if adjustment is :empty and not old @is_driving() {
+    every letter in @drum.slots { letter is none }
+  }
+
+  // The slot that's touched is the one that's chosen.
+  claim if adjustment is :choose(cursor) { @cursor == cursor }
+  claim if adjustment is :choose(:slot(slot)) { @chosen_slot() == slot }
 
   // A letter that's typed at a hole lands in that very hole.
   claim if adjustment is :write(letter)
@@ -112,12 +131,26 @@ pub fn Attempt.square_underneath(self) -> Size? {
 pub fn Attempt.set_off(edit self) {
   claim @is_driving() and @drum == old @drum and @printed == @street.words(@drum)
 
+  // It starts short of the first square.
+  claim @position() < 0.0
+
   @travel = -run_up
   @printed = @street.words(@drum)
 }
 
 pub fn Attempt.advance(edit self, squares: F64) {
   claim @drum == old @drum and @printed == old @printed
+
+  // It goes just as far as it's told, never parks short of the road's end, and never starts itself.
+  claim if (old @travel) is some(before) {
+    if @travel is some(after) {
+      after == before + squares
+    } else {
+      not (before + squares < F64(@street.road.squares.size))
+    }
+  } else {
+    @travel is none
+  }
 
   reached = (@travel else return) + squares
   @travel = if reached < F64(@street.road.squares.size) + run_off { reached } else { none }
@@ -187,6 +220,12 @@ pub fn Attempt.is_in_bloom(self) -> Bool {
   claim if result { @street.is_solved_by(@drum) }
   claim if not @is_driving() and @printed == @street.words(@drum) {
     result == @street.is_solved_by(@drum)
+  }
+
+  // The right letters aren't enough until they've been printed.
+  claim if result { @travel is none }
+  claim if result {
+    every number, word in @street.words(@drum) { @printed.get(number) == word }
   }
 
   not @is_driving() and @growth().all(growth => growth is :plant(_))

@@ -20,7 +20,8 @@ pub live is_muted = @muting.value
 pub var street_number: Int = town.streets.find_where(it => it.name == @progress.street) else 0
 pub var attempt = resume(@street_number)
 
-// A slot shows its holes once the pointer moves over it, until that leaves or the cursor moves. One that only scrolls or turns under a resting pointer doesn't count.
+// A slot shows its holes once the pointer moves over it, until that leaves or the cursor moves. One
+// that only scrolls or turns under a resting pointer doesn't count.
 var hovered_slot: Size? = none
 
 // The whistle puts the cursor's highlight away, to leave a clear view of what comes up.
