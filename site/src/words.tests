@@ -34,3 +34,15 @@ test "of all the texts of three letters or blanks, only as many count as are lis
 
   expect accepted == list.words().list().count(word => word.size == 3)
 }
+
+test "a word with one letter changed counts only if that's listed too" (
+  pick: u16,
+  at: u8,
+  letter: u8,
+) {
+  entries = list.words().list()
+  word = entries[Int(pick) % entries.size]
+  place = Int(at) % word.size
+  changed = "{word[..place]}{Char('A' + letter % 26)}{word[place + 1..]}"
+  expect is_word(changed) == entries.any(entry => entry == changed)
+}
