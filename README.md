@@ -8,6 +8,16 @@ It's a web page of HTML and SVG, written in Stet. Stet's pages are experimental,
     stet test           # needs Node 22.15 or later, and Chromium
     stet prove
 
+## Questions for the owner
+
+The spec leaves these open. Each says what the game does today.
+
+- **Should a drain cover make the drum visibly jump?** It's a square between two posters, which uses up one slot as the drum bumps over it. It could instead take no room, and spin the drum an extra notch. The letters would land in the same holes.
+- **Should a player be told that their save can't be read?** The game silently starts afresh, even for one bad field, and keeps the old text under "progress.unread". It could say so, or rescue the parts that can be read.
+- **Must progress outlast a browser's crash?** Stet's guide says that this storage can then lose a minute of saves, and can lose one of two saves that tabs make in the same instant. Sturdier storage would mean moving everyone's save.
+- **Should Clear have an undo?** One press empties the drum, and a street's plants go until its letters are set again. Rosettes and packets stay.
+- **Do small upright phones need another layout?** The keys lie between the sheet and the drum, so the last street needs about 650 pixels of height to show every slot and hole at once, and more with clues open. Moving the drum up would push the keys away from the words.
+
 ## How to play
 
 - Touch a slot on the drum, or any hole, to light up every hole that shares its letter. The kerbstones show which slot meets each square.
@@ -24,9 +34,12 @@ It's a web page of HTML and SVG, written in Stet. Stet's pages are experimental,
 - The posters lie end to end, in order, with only drain covers between them. Every hole and printed letter is on exactly one poster, and no drain cover is on any. (street.stet)
 - A poster's word is exactly the letters on its own squares, with a blank for an empty slot. (street.stet)
 - The holes that a slot is said to reach are exactly the squares that a new letter in that slot would change. Their posters' words change, and no others. (road.stet, street.stet)
-- A typed letter goes in the chosen slot and no other, and one that's typed at a hole lands in that hole. Typing, erasing and clearing can't change the drum during a drive. (attempt.stet)
+- A typed letter goes in the chosen slot and no other, and one that's typed at a hole lands in that hole. Erasing empties one slot and leaves the rest, and clearing empties them all. Typing, erasing and clearing can't change the drum during a drive. (attempt.stet)
+- A drive starts short of the first square, moves just as far as it's told, and doesn't park before the road's end. (attempt.stet)
 - During a drive, a hole is inked just when the drum has reached it, and something comes up on a poster just when the drum has reached its last letter. Afterwards, a poster has its ink and its plant or weed whenever it says what was last printed on it. (attempt.stet)
-- A plant only comes from a word that the list accepts, and a weed only from one that it doesn't. After a drive, the street is in bloom if, and only if, the list accepts all of its words, whichever words they are. (attempt.stet)
+- A plant only comes from a word that the list accepts, and a weed only from one that it doesn't. After a drive, the street is in bloom if, and only if, the list accepts all of its words, whichever words they are. It's never in bloom with words that haven't been printed. (attempt.stet)
+- Harvesting an attempt, at any point of a drive, puts every plant that's up in the album and nothing else. It wins a street that wasn't yet won just when every poster has a plant. (harvest.stet)
+- A drum that's written as text reads back with every letter in its own slot. (drum.stet)
 - Recording a street's first drive in bloom gives it first prize with no clues, second with one or two, and third with more. A drive that isn't in bloom gives none, and asking for a clue again doesn't count it again. (progress.stet)
 - Recording a drive, a clue or the drum's letters leaves every other street as it was. Nothing that's recorded takes away or swaps a rosette. (progress.stet)
 - Recording a drive adds to the album each of its real words that isn't there yet, once, and never a weed. Nothing that's recorded loses or moves a packet. (progress.stet)
@@ -36,7 +49,8 @@ It's a web page of HTML and SVG, written in Stet. Stet's pages are experimental,
 - Turning the words and clues in town.stet into those particular squares and posters.
 - Reading the word list, and looking a word up in it.
 - Passing clicks and keys to the rules, moving the cursor, and choosing which letter to erase.
-- Running a drive to its end, and passing its street, its words and whether it's in bloom on to be recorded.
+- Running a drive to its end, and harvesting whenever something comes up. Every page test checks, after each event, that the plants on show have their packets and their rosette. (game.stet)
+- Keeping two tabs' drums in step.
 - Saving the progress and reading it back. A save that can be read is trusted, so a word stays in the album even if it later leaves the list.
 
 **Checked on every build:** each street in town.stet is solved by the answer that's written beside it, or the build stops. That those are everyday words is a judgement, and town.tests spells them all out.
@@ -46,7 +60,7 @@ It's a web page of HTML and SVG, written in Stet. Stet's pages are experimental,
 - In all twelve streets, the tests read back every slot's lit holes and arrows, the pencilled letters, and where the posters and drain covers are drawn. They're compared with the streets as they're written out in plans.tests, where a new street needs a line. (scene.tests)
 - The turning of the steamroller's drum and of the dial is measured on the screen at every square of five streets, which have drums of each size and up to three drain covers. (roller.tests)
 - The whole town is won twice, first with its own answers, and then with a different drum in every street. (directory.tests)
-- Other tests cover typing, clues, rosettes, the album, reloading, two tabs at once and a phone's screen. No test looks at a colour. The sounds are run, but nobody has listened to them.
+- Other tests cover typing, clues, rosettes, the album, reloading, the focus, two tabs at once, a street that scrolls and a phone's screen either way round. No test looks at a colour, since Stet's tests can only read a canvas's. The sounds are run, but nobody has listened to them.
 
 The word list, site/src/words.txt, has about 8,000 words of three to five letters, with plurals and both British and American spellings. It was written for this game and not taken from a dictionary, so it will lack some rarer words. To add one, put it anywhere in the file in capitals.
 
