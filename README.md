@@ -8,23 +8,14 @@ It's a web page of HTML and SVG, written in Stet. Stet's pages are experimental,
     stet test           # needs Node 22.15 or later, and Chromium
     stet prove
 
-## Questions for the owner
-
-The spec leaves these open. Each says what the game does today.
-
-- **Should a drain cover make the drum visibly jump?** It's a square between two posters, which uses up one slot as the drum bumps over it. It could instead take no room, and spin the drum an extra notch. The letters would land in the same holes.
-- **Should a player be told that their save can't be read?** The game silently starts afresh, even for one bad field, and keeps the old text under "progress.unread". It could say so, or rescue the parts that can be read.
-- **Must progress outlast a browser's crash?** Stet's guide says that this storage can then lose a minute of saves, and can lose one of two saves that tabs make in the same instant. Sturdier storage would mean moving everyone's save.
-- **Should Clear have an undo?** One press empties the drum, and a street's plants go until its letters are set again. Rosettes and packets stay.
-- **Do small upright phones need another layout?** The keys lie between the sheet and the drum, so the last street needs about 650 pixels of height to show every slot and hole at once, and more with clues open. Moving the drum up would push the keys away from the words.
-
 ## How to play
 
-- Touch a slot on the drum, or any hole, to light up every hole that shares its letter. The kerbstones show which slot meets each square.
-- Type a letter, or use the keys on the screen. Left and Right move on, Backspace erases, and the drum's hub clears it.
+- Touch a slot on the drum, or any hole, to light up every hole that shares its letter. The kerbstones show which slot meets each square. A drain cover is a square that uses up one slot.
+- Type a letter, or use the keys on the screen. Left and Right move on, Backspace erases, and Clear empties the drum, with no undo.
 - Pull the whistle, or press Enter. Pull it again for full steam.
 - A poster's clue points to one solution, and every street has at least one other. Winning with no clues earns first prize, with one or two second, and with more third. The first win settles it.
 - The street's nameplate lists the town, and no street is locked. Every real word goes in the seed album as its plant comes up, and a street is won as soon as it has all its plants. All of this is kept in the browser, whose tabs share each street's drum.
+- Progress may not outlast a browser's crash, which can lose the last minute of saves. If two tabs save in the same instant, one of those saves may be lost.
 
 ## The rules, and how they're kept
 
