@@ -1,5 +1,8 @@
+import random
 import test_tabs { css, role }
-import ./helpers { drive_with, open_game }
+import ./helpers { drive_with, open_game, visit_street }
+import ./plans { plans }
+import ./words
 
 with test_tabs
 
@@ -16,4 +19,29 @@ test "a word that has an empty hole isn't named" {
   tab = open_game()
   drive_with(tab, "PEYBA")
   expect tab.texts(role(:status)) == ["Weeds! {fill_the_drum}"]
+}
+
+test "in any street, the notice names just the weeds that have all their letters, in order" {
+  set_time_limit(180s)
+  empty_slots = each(0, 1, 3)
+  var rng = random.new(empty_slots)
+  tab = open_game()
+  for number, plan in plans {
+    var slots = List<u8>.filled_by(plan.slots, slot => if slot < empty_slots {
+      '_'
+    } else {
+      "AELOPRST"[rng.below(8)]
+    })
+
+    rng.shuffle(edit slots)
+    letters = slots.utf8_lossy()
+    visit_street(tab, number + 1)
+    drive_with(tab, letters)
+
+    notice = tab.texts(role(:status))[0].replace(".", "")
+    named = notice.words().list().filter(word => word == word.upper_ascii())
+    weeds = plan.words(letters).filter(word => not word.has('_') and not words.is_word(word))
+    expect named.join(" ") == weeds.join(" ")
+    expect notice.contains("fill the drum") == (empty_slots > 0)
+  }
 }

@@ -31,9 +31,12 @@ pub fn Plan.holes_of(self, slot: Int) -> List<Int> {
   holes
 }
 
-// All the posters' words run together, with these letters in their holes.
-pub fn Plan.filled(self, letters: Str) -> Text {
-  var filled = @squares().replace("#", "")
+// The posters' words, with these letters in their holes.
+pub fn Plan.words(self, letters: Str) -> List<Text> {
+  var filled = @pieces.replace("#", "")
   for slot, letter in letters.bytes { filled = filled.replace("{slot}", "{Char(letter)}") }
-  filled
+  filled.words().list().map(word => "{word}")
 }
+
+// All of those words run together.
+pub fn Plan.filled(self, letters: Str) -> Text { @words(letters).join("") }
