@@ -12,7 +12,7 @@ It's a web page of HTML and SVG, written in Stet. Stet's pages are experimental,
 
 - Touch a slot on the drum, or any hole, to light up every hole that shares its letter. The kerbstones show which slot meets each square. A drain cover is a square that uses up one slot.
 - Type a letter, or use the keys on the screen. Left and Right move on, Backspace erases, and Clear empties the drum, with no undo.
-- Pull the whistle, or press Enter. Pull it again for full steam.
+- Pull the whistle, or press Enter. Pull it again for full steam. The notice then names each weed that has all its letters, in street order, and asks for a full drum if a slot is empty.
 - A poster's clue points to one solution, and every street has at least one other. Winning with no clues earns first prize, with one or two second, and with more third. The first win settles it.
 - The street's nameplate lists the town, and no street is locked. Every real word goes in the seed album as its plant comes up, and a street is won as soon as it has all its plants. All of this is kept in the browser, whose tabs share each street's drum.
 - Progress may not outlast a browser's crash, which can lose the last minute of saves. If two tabs save in the same instant, one of those saves may be lost.
@@ -29,6 +29,7 @@ It's a web page of HTML and SVG, written in Stet. Stet's pages are experimental,
 - A drive starts short of the first square, moves just as far as it's told, and doesn't park before the road's end. (attempt.stet)
 - During a drive, a hole is inked just when the drum has reached it, and something comes up on a poster just when the drum has reached its last letter. Afterwards, a poster has its ink and its plant or weed whenever it says what was last printed on it. (attempt.stet)
 - A plant only comes from a word that the list accepts, and a weed only from one that it doesn't. After a drive, the street is in bloom if, and only if, the list accepts all of its words, whichever words they are. It's never in bloom with words that haven't been printed. (attempt.stet)
+- The weeds that are picked out for the notice are exactly those that are up and have no blank. Their order, and the notice's wording, are only tested. (attempt.stet)
 - Harvesting an attempt, at any point of a drive, puts every plant that's up in the album and nothing else. It wins a street that wasn't yet won just when every poster has a plant. (harvest.stet)
 - A drum that's written as text reads back with every letter in its own slot. (drum.stet)
 - Recording a street's first drive in bloom gives it first prize with no clues, second with one or two, and third with more. A drive that isn't in bloom gives none, and asking for a clue again doesn't count it again. (progress.stet)

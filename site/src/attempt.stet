@@ -1,6 +1,6 @@
 // A go at one street, with the drum as the player has set it, and what it has printed so far.
 import ./cursor { Cursor }
-import ./drum { Drum, Letter }
+import ./drum { Drum, Letter, blank }
 import ./street { Street }
 import ./words
 
@@ -213,6 +213,23 @@ pub fn Attempt.growth(self) -> List<Growth> {
   }
 
   growth
+}
+
+// The weeds that are up and have all their letters, in street order.
+pub fn Attempt.whole_weeds(self) -> List<Text> {
+  claim every word: Text {
+    result.has(word) == (@growth().has(:weed(word)) and not word.has('_'))
+  }
+
+  // Nobody is told that a real word isn't one.
+  claim every word in result { not words.is_word(word) }
+
+  var weeds = List<Text>()
+  for growth in @growth() {
+    if growth is :weed(word) and not word.has(blank) { weeds.push(word) }
+  }
+
+  weeds
 }
 
 pub fn Attempt.is_in_bloom(self) -> Bool {

@@ -3,7 +3,7 @@
 pub type Letter = u8 where 'A' <= it <= 'Z'
 
 // This stands for a missing letter, wherever a drum or a word is written as text.
-const blank: u8 = '_'
+pub const blank: u8 = '_'
 
 pub type Drum { pub readonly slots: List<Letter?> }
   claim @slots.size > 0

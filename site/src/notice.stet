@@ -18,16 +18,18 @@ fn message() -> Text {
 
   if game.is_in_bloom { return "{game.street.name} is in full bloom!" }
 
-  weeds =
-    game.growth.filter_map(growth => if growth is :weed(word) { some(copy word) } else { none })
   is_drum_full = game.attempt.drum.slots.all(letter => letter is not none)
-  match (weeds.is_empty(), is_drum_full) {
-    (false, true) =>
-      "Weeds! The word list has no {weeds.join(" or ")}. Change a letter and roll again."
-    (false, false) => "Weeds! An empty slot prints nothing, so fill the drum and roll again."
-    (true, true) => "The drum is full. If every word looks right, pull the whistle."
-    (true, false) => introduction()
+  match (game.growth.any(growth => growth is :weed(_)), is_drum_full) {
+    (true, true) => "{complaint()} Change a letter and roll again."
+    (true, false) => "{complaint()} An empty slot prints nothing, so fill the drum and roll again."
+    (false, true) => "The drum is full. If every word looks right, pull the whistle."
+    (false, false) => introduction()
   }
+}
+
+fn complaint() -> Text {
+  weeds = game.attempt.whole_weeds()
+  if weeds.is_empty() { "Weeds!" } else { "Weeds! The word list has no {weeds.join(" or ")}." }
 }
 
 fn introduction() -> Text {
