@@ -1,5 +1,5 @@
 import test_tabs { css }
-import ./helpers { drive_with, drum_letters, open_game }
+import ./helpers { drive_with, drum_letters, open_game, visit_street }
 
 with test_tabs
 
@@ -28,6 +28,16 @@ test "each real word is kept once, with the newest first, and weeds aren't kept"
   tab.click("Older")
   expect tab.texts(css("figcaption")) == ["BASIL", "POPPY", "PEAS"]
   expect tab.is_visible("Page 2 of 2") and tab.is_disabled("Older")
+}
+
+test "APPAL grows in Potting Lane, beside a weed that withholds the rosette" {
+  tab = open_game()
+  visit_street(tab, 2)
+  drive_with(tab, "WALMRP")
+  expect tab.count(css("#scene .plant")) == 3 and tab.count(css(".rosette")) == 0
+  expect tab.texts(css(".weed .name")).map(name => "{name[..5]}") == ["ALMON"]
+  tab.click("Seed album")
+  expect tab.texts(css("figcaption")) == ["GROW", "APPAL", "WORM"]
 }
 
 test "an album that was edited by hand still shows every packet" {

@@ -18,7 +18,9 @@ pub fn drive_with(tab: BrowserTab, letters: Str) {
 
 // A blank, as in "PE_BAR", passes over its slot.
 pub fn type_letters(tab: BrowserTab, letters: Str) {
-  for letter in letters.lower_ascii().chars { tab.press(if letter == '_' { "right" } else { "{letter}" }) }
+  for letter in letters.lower_ascii().chars {
+    tab.press(if letter == '_' { "right" } else { "{letter}" })
+  }
 }
 
 fn with_blanks(letters: [Text]) -> Text {

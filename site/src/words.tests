@@ -16,6 +16,10 @@ test "everyday words that fit the town's posters count" {
   expect is_word(each("ACING", "AMPED", "FILO", "GLUTE", "MAXED", "MOPEY", "PLED", "STYE", "CYCAD"))
 }
 
+test "APPAL counts, and so do some newer words" {
+  expect is_word(each("APPAL", "WIFI", "VLOG", "VLOGS"))
+}
+
 test "nonsense, parts of words and words with blanks don't count" {
   expect not is_word(each("", "PQAS", "TULI", "PE_S", "PEAS PEAT"))
 }
