@@ -12,6 +12,25 @@ test "plurals, past tenses and both sides of the Atlantic count" {
   expect is_word(each("GOES", "OCHRE", "OCHER", "MITRE", "MITER"))
 }
 
+// There's no dictionary to hold the list against, so these are written out.
+const spellings = """
+  ADZE/ADZ AEON/EON AEONS/EONS AGEING/AGING AMOEBA/AMEBA ANNEXE/ANNEX APPAL/APPALL ARBOUR/ARBOR
+  ARDOUR/ARDOR ARMOUR/ARMOR BAULK/BALK BURNT/BURNED CHEQUE/CHECK CHILLI/CHILI COLOUR/COLOR COSY/COZY
+  DISC/DISK DRAUGHT/DRAFT DYKE/DIKE ENROL/ENROLL EXTOL/EXTOLL EYRIE/AERIE FAECAL/FECAL FAECES/FECES
+  FAVOUR/FAVOR FIBRE/FIBER FILLET/FILET FOETAL/FETAL FOETUS/FETUS GAOL/JAIL GAUGE/GAGE GAUGES/GAGES
+  GREY/GRAY GYBE/JIBE GYBED/JIBED GYBES/JIBES HONOUR/HONOR HUMOUR/HUMOR KERB/CURB LABOUR/LABOR
+  LEANT/LEANED LEAPT/LEAPED LITRE/LITER MATHS/MATH MATT/MATTE METRE/METER MOULDY/MOLDY MOULT/MOLT
+  MUM/MOM MUMMY/MOMMY NITRE/NITER ODOUR/ODOR OEDEMA/EDEMA PHONEY/PHONY PLOUGH/PLOW PRISE/PRIZE
+  RIGOUR/RIGOR RUMOUR/RUMOR SABRE/SABER SAVOUR/SAVOR SPELT/SPELLED SPILT/SPILLED STOREY/STORY
+  SWOP/SWAP SWOPS/SWAPS TITRE/TITER TUMOUR/TUMOR TYRE/TIRE VALOUR/VALOR VAPOUR/VAPOR VICE/VISE
+  VICES/VISES VIGOUR/VIGOR WHIRR/WHIR ZED/ZEE ZEDS/ZEES
+  """
+
+test "a word's British and American spellings both count, if they fit on a poster" {
+  both = spellings.replace("/", " ")
+  expect both.words().list().filter(word => word.size <= 5 and not is_word(word)).join(" ") == ""
+}
+
 test "everyday words that fit the town's posters count" {
   expect is_word(each("ACING", "AMPED", "FILO", "GLUTE", "MAXED", "MOPEY", "PLED", "STYE", "CYCAD"))
 }
