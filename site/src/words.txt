@@ -1,4 +1,4 @@
-AAH ABS ACE ACT ADD ADO ADS AFT AGE AGO AHA AID AIL AIM AIR ALB ALE ALL ALP ALT AMP AND ANT ANY APE
+AAH ABS ACE ACT ADD ADO ADS ADZ AFT AGE AGO AHA AID AIL AIM AIR ALB ALE ALL ALP ALT AMP AND ANT ANY APE
 APP APT ARC ARE ARK ARM ART ASH ASK ASP ASS ATE AUK AWE AWL AXE AYE
 BAA BAD BAG BAH BAM BAN BAP BAR BAT BAY BED BEE BEG BET BEY BIB BID BIG BIN BIO BIT BIZ BOA BOB BOD
 BOG BOO BOP BOT BOW BOX BOY BRA BRO BRR BUB BUD BUG BUM BUN BUR BUS BUT BUY BYE
@@ -37,7 +37,7 @@ UGH UKE UMP UNI UPS URN USE UTE
 VAC VAN VAT VEE VEG VET VEX VIA VID VIE VIM VOW
 WAD WAG WAN WAR WAS WAX WAY WEB WED WEE WET WHO WHY WIG WIN WIT WIZ WOE WOK WON WOO WOT WOW WRY
 YAH YAK YAM YAP YAW YAY YEA YEN YEP YES YET YEW YIN YIP YOB YON YOU YUM YUP
-ZAG ZAP ZED ZEN ZIG ZIP ZIT ZOO
+ZAG ZAP ZED ZEE ZEN ZIG ZIP ZIT ZOO
 
 ABED ABET ABLE ABLY ABUT ACED ACER ACES ACHE ACHY ACID ACME ACNE ACRE ACTS ADDS ADZE AEON AFAR AFRO
 AGAR AGED AGES AGOG AGUE AHEM AHOY AIDE AIDS AILS AIMS AIRS AIRY AJAR AKIN ALAS ALBS ALES ALLY ALMS
@@ -80,12 +80,12 @@ FIVE FIZZ FLAB FLAG FLAK FLAN FLAP FLAT FLAW FLAX FLAY FLEA FLED FLEE FLEW FLEX 
 FLOP FLOW FLUB FLUE FLUX FOAL FOAM FOBS FOCI FOES FOGS FOGY FOIL FOLD FOLK FOND FONT FOOD FOOL FOOT
 FOPS FORA FORD FORE FORK FORM FORT FOUL FOUR FOWL FOXY FRAT FRAY FREE FRET FROG FROM FUEL FUGS FULL
 FUME FUND FUNK FURL FURS FURY FUSE FUSS FUZZ
-GABS GADS GAFF GAGA GAGS GAIN GAIT GALA GALE GALL GALS GAME GAMY GANG GAOL GAPE GAPS GARB GARS GASH
+GABS GADS GAFF GAGA GAGE GAGS GAIN GAIT GALA GALE GALL GALS GAME GAMY GANG GAOL GAPE GAPS GARB GARS GASH
 GASP GATE GAVE GAWK GAWP GAYS GAZE GEAR GEEK GELD GELS GELT GEMS GENE GENT GERM GETS GHAT GHEE GIBE
 GIFT GIGS GILD GILL GILT GINS GIRD GIRL GIRT GIST GITS GIVE GLAD GLAM GLEE GLEN GLIB GLOB GLOM GLOP
 GLOW GLUE GLUG GLUM GLUT GNAT GNAW GNUS GOAD GOAL GOAT GOBS GODS GOER GOES GOLD GOLF GONE GONG GOOD
 GOOF GOON GOOP GOOS GORE GORY GOSH GOTH GOUT GOWN GRAB GRAD GRAM GRAN GRAY GREW GREY GRID GRIM GRIN
-GRIP GRIT GROG GROK GROW GRUB GUAR GUFF GULF GULL GULP GUMS GUNK GUNS GURU GUSH GUST GUTS GUYS GYMS
+GRIP GRIT GROG GROK GROW GRUB GUAR GUFF GULF GULL GULP GUMS GUNK GUNS GURU GUSH GUST GUTS GUYS GYBE GYMS
 GYRE GYRO
 HACK HAFT HAGS HAIL HAIR HAJJ HAKE HALE HALF HALL HALO HALT HAMS HAND HANG HANK HARD HARE HARK HARM
 HARP HART HASH HASP HATE HATH HATS HAUL HAVE HAWK HAWS HAYS HAZE HAZY HEAD HEAL HEAP HEAR HEAT HECK
@@ -151,7 +151,7 @@ SNOB SNOG SNOT SNOW SNUB SNUG SOAK SOAP SOAR SOBA SOBS SOCK SODA SODS SOFA SOFT 
 SOME SONG SONS SOON SOOT SOPS SORE SORT SOTS SOUK SOUL SOUP SOUR SOWN SOWS SOYA SPAM SPAN SPAR SPAS
 SPAT SPAY SPEC SPED SPEW SPIN SPIT SPIV SPOT SPRY SPUD SPUN SPUR STAB STAG STAR STAT STAY STEM STEP
 STET STEW STIR STOP STOW STUB STUD STUN STYE SUBS SUCH SUCK SUDS SUED SUES SUET SUIT SULK SUMO SUMP
-SUMS SUNG SUNK SUNS SUPS SURD SURE SURF SUSS SWAB SWAG SWAM SWAN SWAP SWAT SWAY SWIG SWIM SWOT SWUM
+SUMS SUNG SUNK SUNS SUPS SURD SURE SURF SUSS SWAB SWAG SWAM SWAN SWAP SWAT SWAY SWIG SWIM SWOP SWOT SWUM
 SYNC
 TABS TACK TACO TACT TAGS TAIL TAKE TALC TALE TALK TALL TAME TAMP TAMS TANG TANK TANS TAPA TAPE TAPS
 TARE TARN TARO TARP TARS TART TASK TATS TAUT TAXI TEAK TEAL TEAM TEAR TEAS TEAT TECH TEED TEEM TEEN
@@ -164,27 +164,27 @@ TUFF TUFT TUGS TUNA TUNE TUNS TUPS TURF TURN TUSK TUTS TUTU TWAS TWEE TWIG TWIN 
 TYPO TYRE TYRO TZAR
 UDON UGLY ULNA UNDO UNIS UNIT UNTO UPON UREA URGE URNS USED USER USES
 VACS VAIN VALE VAMP VANE VANS VAPE VARY VASE VAST VATS VEAL VEER VEIL VEIN VELD VEND VENT VERB VERY
-VEST VETO VETS VIAL VIBE VICE VIED VIES VIEW VILE VINE VINY VIOL VISA VIVA VOID VOLE VOLT VOTE VOWS
+VEST VETO VETS VIAL VIBE VICE VIED VIES VIEW VILE VINE VINY VIOL VISA VISE VIVA VLOG VOID VOLE VOLT VOTE VOWS
 WACK WADE WADI WADS WAFT WAGE WAGS WAIF WAIL WAIN WAIT WAKE WALK WALL WAND WANE WANT WARD WARE WARM
 WARN WARP WARS WART WARY WASH WASP WATT WAVE WAVY WAXY WAYS WEAK WEAL WEAN WEAR WEBS WEDS WEED WEEK
 WEEN WEEP WEES WEFT WEIR WELD WELL WELT WEND WENT WEPT WERE WEST WETS WHAM WHAT WHEN WHET WHEW WHEY
-WHIM WHIN WHIP WHIR WHIT WHIZ WHOA WHOM WHOP WHUP WHYS WICK WIDE WIFE WIGS WIKI WILD WILE WILL WILT
+WHIM WHIN WHIP WHIR WHIT WHIZ WHOA WHOM WHOP WHUP WHYS WICK WIDE WIFE WIFI WIGS WIKI WILD WILE WILL WILT
 WILY WIMP WIND WINE WING WINK WINO WINS WIPE WIRE WIRY WISE WISH WISP WITH WITS WOAD WOES WOKE WOKS
 WOLD WOLF WOMB WONK WONT WOOD WOOF WOOL WOOS WORD WORE WORK WORM WORN WORT WOVE WOWS WRAP WREN WRIT
 WUSS
 YACK YAKS YAMS YANK YAPS YARD YARN YAWL YAWN YAWS YEAH YEAR YEAS YELL YELP YENS YETI YEWS YIPS YOBS
 YOGA YOGI YOKE YOLK YORE YOUR YOWL YUAN YUCK YULE YURT YUZU
-ZANY ZAPS ZEAL ZEBU ZEDS ZERO ZEST ZETA ZINC ZING ZIPS ZITI ZITS ZONE ZONK ZOOM ZOOS
+ZANY ZAPS ZEAL ZEBU ZEDS ZEES ZERO ZEST ZETA ZINC ZING ZIPS ZITI ZITS ZONE ZONK ZOOM ZOOS
 
 ABACK ABASE ABASH ABATE ABBEY ABBOT ABEAM ABETS ABHOR ABIDE ABLER ABODE ABORT ABOUT ABOVE ABUSE
 ABUTS ABUZZ ABYSS ACERS ACHED ACHES ACHOO ACIDS ACING ACMES ACORN ACRES ACRID ACTED ACTOR ACUTE
-ADAGE ADAPT ADDED ADDER ADDLE ADEPT ADIEU ADMIN ADMIT ADOBE ADOPT ADORE ADORN ADULT AEGIS AEONS
+ADAGE ADAPT ADDED ADDER ADDLE ADEPT ADIEU ADMIN ADMIT ADOBE ADOPT ADORE ADORN ADULT AEGIS AEONS AERIE
 AFFIX AFIRE AFOOT AFOUL AFROS AFTER AGAIN AGAPE AGATE AGAVE AGENT AGILE AGING AGLOW AGONY AGREE
 AHEAD AIDED AIDES AILED AIMED AIOLI AIRED AISLE ALARM ALBUM ALDER ALERT ALGAE ALGAL ALIAS ALIBI
 ALIEN ALIGN ALIKE ALIVE ALLAY ALLEY ALLOT ALLOW ALLOY ALOES ALOFT ALOHA ALONE ALONG ALOOF ALOUD
-ALPHA ALTAR ALTER ALTOS ALUMS AMASS AMAZE AMBER AMBIT AMBLE AMEND AMENS AMIGO AMINO AMISS AMITY
+ALPHA ALTAR ALTER ALTOS ALUMS AMASS AMAZE AMBER AMBIT AMBLE AMEBA AMEND AMENS AMIGO AMINO AMISS AMITY
 AMONG AMOUR AMPED AMPLE AMPLY AMUSE ANGEL ANGER ANGLE ANGRY ANGST ANIME ANION ANISE ANKHS ANKLE
-ANNEX ANNOY ANNUL ANODE ANTES ANTIC ANTSY ANVIL AORTA APACE APART APHID APING APPLE APPLY APRON
+ANNEX ANNOY ANNUL ANODE ANTES ANTIC ANTSY ANVIL AORTA APACE APART APHID APING APPAL APPLE APPLY APRON
 APTLY ARBOR ARCED ARDOR AREAS ARENA ARGON ARGOT ARGUE ARIAS ARISE ARMED ARMOR AROMA AROSE ARRAY
 ARROW ARSON ARTSY ARUMS ASCOT ASHED ASHEN ASHES ASIDE ASKED ASKEW ASPEN ASPIC ASSAY ASSES ASSET
 ASTER ASTIR ATLAS ATOLL ATOMS ATONE ATTIC AUDIO AUDIT AUGER AUGUR AUNTS AUNTY AURAL AURAS AUTOS
@@ -254,7 +254,7 @@ DRIVE DROID DROLL DRONE DROOL DROOP DROPS DROSS DROVE DROWN DRUBS DRUGS DRUID DR
 DRYAD DRYER DRYLY DUCAL DUCAT DUCHY DUCKS DUCKY DUCTS DUDES DUELS DUETS DUFFS DUKES DULLS DULLY
 DUMMY DUMPS DUMPY DUNCE DUNES DUNKS DUPED DUPER DUPES DUSKS DUSKY DUSTS DUSTY DUTCH DUVET DWARF
 DWEEB DWELL DWELT DYERS DYING DYKES
-EAGER EAGLE EARED EARLS EARLY EARNS EARTH EASED EASEL EASES EATEN EATER EAVES EBBED EBONY ECLAT
+EAGER EAGLE EARED EARLS EARLY EARNS EARTH EASED EASEL EASES EATEN EATER EAVES EBBED EBONY ECLAT EDEMA
 EDGED EDGER EDGES EDICT EDIFY EDITS EERIE EGGED EGRET EIDER EIGHT EJECT EKING ELAND ELATE ELBOW
 ELDER ELECT ELEGY ELFIN ELIDE ELITE ELOPE ELUDE ELVEN ELVER ELVES EMAIL EMBED EMBER EMCEE EMEND
 EMERY EMIRS EMITS EMMER EMOJI EMOTE EMPTY ENACT ENDED ENDOW ENEMY ENJOY ENNUI ENROL ENSUE ENTER
@@ -264,7 +264,7 @@ EXCEL EXERT EXILE EXIST EXITS EXPAT EXPEL EXPOS EXTOL EXTRA EXUDE EXULT EYING EY
 FABLE FACED FACES FACET FACTS FADDY FADED FADER FADES FAERY FAFFS FAILS FAINT FAIRS FAIRY FAITH
 FAKED FAKER FAKES FAKIR FALLS FALSE FAMED FANCY FANGS FARAD FARCE FARED FARES FARMS FARTS FASTS
 FATAL FATED FATES FATTY FAULT FAUNA FAUNS FAVOR FAWNS FAXED FAXES FAYRE FAZED FAZES FEARS FEAST
-FEATS FEEDS FEELS FEIGN FEINT FEIST FELLA FELLS FELON FELTS FEMUR FENCE FENDS FENNY FERAL FERNS
+FEATS FECAL FECES FEEDS FEELS FEIGN FEINT FEIST FELLA FELLS FELON FELTS FEMUR FENCE FENDS FENNY FERAL FERNS
 FERNY FERRY FETAL FETCH FETED FETES FETID FETUS FEUDS FEVER FEWER FIATS FIBER FIBRE FICHE FICUS
 FIEFS FIELD FIEND FIERY FIFES FIFTH FIFTY FIGHT FILCH FILED FILER FILES FILET FILLS FILLY FILMS
 FILMY FILTH FINAL FINCH FINDS FINED FINER FINES FIRED FIRER FIRES FIRMS FIRST FIRTH FISHY FISTS
@@ -278,7 +278,7 @@ FOUND FOUNT FOURS FOWLS FOXED FOXES FOYER FRACK FRAIL FRAME FRANC FRANK FRASS FR
 FREAK FREED FREER FREES FRESH FRETS FRIAR FRIED FRIER FRIES FRILL FRISK FRIZZ FROCK FROGS FROND
 FRONT FROST FROTH FROWN FROZE FRUIT FRUMP FRYER FUDGE FUELS FUGUE FULLY FUMED FUMES FUNDS FUNGI
 FUNKS FUNKY FUNNY FURLS FUROR FURRY FURZE FUSED FUSES FUSSY FUSTY FUTON FUZZY
-GABBY GABLE GAFFE GAFFS GAILY GAINS GAITS GALAS GALES GALLS GAMED GAMER GAMES GAMEY GAMIN GAMMA
+GABBY GABLE GAFFE GAFFS GAGES GAILY GAINS GAITS GALAS GALES GALLS GAMED GAMER GAMES GAMEY GAMIN GAMMA
 GAMUT GANGS GAOLS GAPED GAPES GARBS GARTH GASES GASPS GASSY GATED GATES GAUDY GAUGE GAUNT GAUZE
 GAUZY GAVEL GAWKS GAWKY GAWPS GAZED GAZER GAZES GEARS GECKO GEEKS GEEKY GEESE GELDS GENES GENIE
 GENRE GENTS GENUS GEODE GERMS GETUP GHATS GHOST GHOUL GIANT GIBED GIBES GIDDY GIFTS GILDS GILLS
@@ -292,7 +292,7 @@ GRAPH GRASP GRASS GRATE GRAVE GRAVY GRAYS GRAZE GREAT GREBE GREED GREEN GREET GR
 GRIFT GRILL GRIME GRIMY GRIND GRINS GRIPE GRIPS GRIST GRITS GROAN GROAT GROGS GROIN GROKS GROOM
 GROPE GROSS GROUP GROUT GROVE GROWL GROWN GROWS GRUBS GRUEL GRUFF GRUMP GRUNT GUANO GUARD GUAVA
 GUESS GUEST GUIDE GUILD GUILE GUILT GUISE GULAG GULCH GULFS GULLS GULLY GULPS GUMBO GUMMY GUNGE
-GUNKY GUNNY GUPPY GURUS GUSHY GUSTO GUSTS GUSTY GUTSY GYRES GYROS
+GUNKY GUNNY GUPPY GURUS GUSHY GUSTO GUSTS GUSTY GUTSY GYBED GYBES GYRES GYROS
 HABIT HACKS HAFTS HAIKU HAILS HAIRS HAIRY HAKES HALAL HALLO HALLS HALOS HALTS HALVE HAMMY HANDS
 HANDY HANGS HANKS HANKY HAPLY HAPPY HARDY HARED HAREM HARES HARKS HARMS HARPS HARPY HARRY HARSH
 HARTS HASPS HASTE HASTY HATCH HATED HATER HATES HAULS HAUNT HAVEN HAVOC HAWKS HAZED HAZEL HAZER
@@ -440,7 +440,7 @@ STUBS STUCK STUDS STUDY STUFF STUMP STUNG STUNK STUNS STUNT STUPA STYLE SUAVE SU
 SUETS SUETY SUGAR SUING SUITE SUITS SULKS SULKY SULLY SUMAC SUMOS SUMPS SUNNY SUNUP SUPER SUPRA
 SURDS SURER SURFS SURFY SURGE SURLY SUSHI SUTRA SWABS SWAGS SWAIN SWALE SWAMI SWAMP SWANG SWANK
 SWANS SWAPS SWARD SWARM SWASH SWATH SWATS SWAYS SWEAR SWEAT SWEDE SWEEP SWEET SWELL SWEPT SWIFT
-SWIGS SWILL SWIMS SWINE SWING SWIPE SWIRL SWISH SWIZZ SWOON SWOOP SWORD SWORE SWORN SWOTS SWUNG
+SWIGS SWILL SWIMS SWINE SWING SWIPE SWIRL SWISH SWIZZ SWOON SWOOP SWOPS SWORD SWORE SWORN SWOTS SWUNG
 SYLPH SYNCH SYNCS SYNOD SYNTH SYRUP
 TABBY TABLE TABOO TABOR TACIT TACKS TACKY TACOS TAFFY TAIGA TAILS TAINT TAKEN TAKER TAKES TALES
 TALKS TALKY TALLY TALON TAMED TAMER TAMES TAMPS TANGO TANGS TANGY TANKA TANKS TANSY TAPAS TAPED
@@ -451,7 +451,7 @@ TENTH TENTS TEPEE TEPID TERMS TERNS TERRA TERRY TERSE TESTS TESTY TETRA TEXTS TH
 THEFT THEIR THEME THERE THERM THESE THETA THICK THIEF THIGH THINE THING THINK THINS THIRD THONG
 THORN THOSE THREE THREW THRIP THROB THROE THROW THRUM THUDS THUGS THUMB THUMP THYME TIARA TIBIA
 TICKS TIDAL TIDED TIDES TIERS TIFFS TIGER TIGHT TILDE TILED TILER TILES TILLS TILTH TILTS TIMED
-TIMER TIMES TIMID TINED TINES TINGE TINNY TINTS TIPPY TIPSY TIRED TIRES TITAN TITCH TITHE TITLE
+TIMER TIMES TIMID TINED TINES TINGE TINNY TINTS TIPPY TIPSY TIRED TIRES TITAN TITCH TITER TITHE TITLE TITRE
 TIZZY TOADS TOADY TOAST TODAY TODDY TOFFS TOGAS TOILS TOKEN TOLLS TOMBS TOMES TONAL TONED TONER
 TONES TONGS TONIC TONNE TOOLS TOOTH TOOTS TOPAZ TOPED TOPEE TOPER TOPES TOPIC TOQUE TORCH TORCS
 TORSO TORTE TORTS TORUS TOTAL TOTED TOTEM TOTES TOUCH TOUGH TOURS TOUTS TOWED TOWEL TOWER TOWNS
@@ -470,8 +470,8 @@ USAGE USERS USHER USING USUAL USURP USURY UTTER UVULA
 VAGUE VALES VALET VALID VALOR VALUE VALVE VAMPS VANES VAPED VAPER VAPES VAPID VAPOR VASES VAULT
 VAUNT VEERS VEERY VEGAN VEILS VEINS VEINY VELDT VENAL VENDS VENOM VENTS VENUE VERBS VERGE VERSE
 VERSO VERVE VESTS VETCH VEXED VEXES VIALS VIBES VICAR VICES VIDEO VIEWS VIGIL VIGOR VILER VILLA
-VINCA VINED VINES VINYL VIOLA VIOLS VIPER VIRAL VIREO VIRUS VISAS VISIT VISOR VISTA VITAL VIVAS
-VIVID VIXEN VOCAL VODKA VOGUE VOICE VOIDS VOILA VOILE VOLES VOLTS VOMIT VOTED VOTER VOTES VOUCH
+VINCA VINED VINES VINYL VIOLA VIOLS VIPER VIRAL VIREO VIRUS VISAS VISES VISIT VISOR VISTA VITAL VIVAS
+VIVID VIXEN VLOGS VOCAL VODKA VOGUE VOICE VOIDS VOILA VOILE VOLES VOLTS VOMIT VOTED VOTER VOTES VOUCH
 VOWED VOWEL VROOM VYING
 WACKS WACKY WADED WADER WADES WAFER WAFTS WAGED WAGER WAGES WAGON WAHOO WAIFS WAILS WAINS WAIST
 WAITS WAIVE WAKED WAKEN WAKER WAKES WALKS WALLS WALLY WALTZ WANDS WANED WANES WANLY WANNA WANTS
