@@ -1,6 +1,8 @@
 import random
 import test_tabs { BrowserTab, css, role, wait }
-import ./helpers { drive_with, drum_letters, middle, open_game, type_letters, visit_street }
+import ./helpers {
+  drive_with, drum_letters, middle, open_game, open_saved_game, type_letters, visit_street,
+}
 
 with test_tabs
 
@@ -213,4 +215,21 @@ test "a letter that another tab sets during a drive waits for the drive to end" 
   expect drum_letters(first) == "PEYBAX" and drum_letters(second) == "PEYBAX"
   first.click(css("#directory"))
   expect first.is_visible("1 of 12 streets in bloom")
+}
+
+fn tells_of_lost_save(tab: BrowserTab) -> Bool {
+  tab.has_text(css("body"), "Your earlier progress couldn't be read.")
+}
+
+test "a save that can't be read is kept, and the player is told until they dismiss that" {
+  tab = open_saved_game(`{broken`)
+  expect tells_of_lost_save(tab) and drum_letters(tab) == "______"
+  tab.press("p")
+  visit_street(tab, 2)
+  expect tells_of_lost_save(tab) and tab.stored(:local, "progress.unread") == `{broken`
+  tab.click("Dismiss")
+  expect not tells_of_lost_save(tab)
+  tab.reload()
+  visit_street(tab, 1)
+  expect not tells_of_lost_save(tab) and drum_letters(tab) == "P_____"
 }
