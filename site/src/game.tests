@@ -233,3 +233,68 @@ test "a save that can't be read is kept, and the player is told until they dismi
   visit_street(tab, 1)
   expect not tells_of_lost_save(tab) and drum_letters(tab) == "P_____"
 }
+
+const whole_save = `{"street":"High Street","visits":{"High Street":{"letters":"PEYBAR",`
+  + `"printed":["PEAS","POPPY","BASIL","PEAR"],"clues":[2],"prize":"third"}},`
+  + `"album":["WORM","PEAS","POPPY","BASIL","PEAR"]}`
+
+test "a first visit and a readable save get no such message, and the save loses nothing" {
+  tab = open_game()
+  expect not tells_of_lost_save(tab)
+  tab.store(:local, "progress", whole_save)
+  tab.store(:local, "muted", `{broken`)
+  expect not tells_of_lost_save(tab)
+  tab.reload()
+  expect not tells_of_lost_save(tab) and drum_letters(tab) == "PEYBAR"
+  expect tab.texts(css(".clue p")) == ["The herb in pesto"]
+  expect tab.texts(css(".rosette text")) == ["3rd"] and tab.texts(css(".tally")) == ["5"]
+}
+
+test "however a save is damaged, none of it is used, and the message lasts as long as the page" {
+  set_time_limit(60s)
+  damaged = each(
+    "",
+    "null",
+    "[]",
+    "{whole_save[..whole_save.size - 1]}",
+    whole_save.replace("third", "fourth"),
+    whole_save.replace("[2]", `["2"]`),
+  )
+  tab = open_saved_game(damaged)
+  expect tells_of_lost_save(tab)
+  expect drum_letters(tab) == "______" and tab.texts(css(".tally")) == ["0"]
+  drive_with(tab, "PEYBAR")
+  expect tab.texts(css(".rosette text")) == ["1st"]
+  tab.click("Next street")
+  expect tells_of_lost_save(tab) and tab.stored(:local, "progress.unread") == damaged
+  tab.reload()
+  expect not tells_of_lost_save(tab) and tab.texts(css(".tally")) == ["4"]
+}
+
+test "whatever saves over progress that was damaged while the page was open, the player is told" {
+  set_time_limit(60s)
+  tab = open_game()
+  type_letters(tab, "PE")
+  step = each("type", "clue", "street", "grow")
+  if step == "grow" { tab.press("enter") }
+  tab.store(:local, "progress", `{broken`, is_heard: each(true, false))
+  match step {
+    "type" => tab.press("y")
+    "clue" => tab.click("Clue for poster 1")
+    "street" => visit_street(tab, 2)
+    else => wait(3s)
+  }
+
+  expect tells_of_lost_save(tab) and tab.stored(:local, "progress.unread") == `{broken`
+}
+
+test "each tab tells of a lost save until it's dismissed there, even before anything is saved" {
+  (first, second) = (open_saved_game(`{broken`), open_game())
+  first.click("Dismiss")
+  for key in ["right", "p"] {
+    first.press(key)
+    expect not tells_of_lost_save(first) and tells_of_lost_save(second)
+  }
+
+  expect drum_letters(second) == "_P____"
+}
