@@ -15,6 +15,7 @@ It's a web page of HTML and SVG, written in Stet. Stet's pages are experimental,
 - Pull the whistle, or press Enter. Pull it again for full steam. The notice then names each weed that has all its letters, in street order, and asks for a full drum if a slot is empty.
 - A poster's clue points to one solution, and every street has at least one other. Winning with no clues earns first prize, with one or two second, and with more third. The first win settles it.
 - The street's nameplate lists the town, and no street is locked. Every real word goes in the seed album as its plant comes up, and a street is won as soon as it has all its plants. All of this is kept in the browser, whose tabs share each street's drum.
+- If the saved progress can't be read, even for one bad field, the game starts afresh and says so above the picture, until the player dismisses that or leaves the page. The next save keeps the old text under "progress.unread". Until then, each visit shows the message again. A page that's already open keeps the progress that it has, so it shows no message.
 - Progress may not outlast a browser's crash, which can lose the last minute of saves. If two tabs save in the same instant, one of those saves may be lost.
 
 ## The rules, and how they're kept
@@ -70,6 +71,6 @@ The page uses Stet's look, icons and dialog. It leaves out these parts:
 
 - shortcuts, since nearly every key types a letter and there are no commands to list.
 - tabs and menus, since the town's twelve nameplates and rosettes need a dialog's room.
-- toasts, since a drive's result should stay until the letters change.
+- toasts, since a drive's result should stay until the letters change. The message about a lost save could be a lasting toast, but on a phone that would cover the keys, the holes or the town's list.
 - tooltips, since a finger can't hover. The cost of a clue is a plain `title`, and is also written in the town's list.
 - extra/sortable, since letters are typed into fixed slots and never reordered.

@@ -25,6 +25,19 @@ h1 {
   font-style: italic;
 }
 
+.lost-save {
+  display: flex;
+  align-items: center;
+  justify-content: center;
+  padding-left: 0.5rem;
+  background: var(--red);
+  color: white;
+  font-size: 0.95rem;
+}
+
+.lost-save p { margin: 0 }
+.lost-save button { min-height: 1.75rem; padding: 0 0.75rem; outline-color: white; color: inherit }
+
 /* The street gets whatever height the bench leaves. */
 
 .stage {

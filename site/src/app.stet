@@ -26,6 +26,7 @@ view Page() {
         <Icon name={if game.is_muted { icons.volume_x } else { icons.volume_2 }}/>
       </button>
     </header>
+    if game.has_lost_save { <LostSave/> }
     <div class="stage">
       <Scene key={game.street_number}/>
       if game.is_in_bloom { <Celebration/> }
@@ -38,6 +39,13 @@ view Page() {
       <Whistle/>
     </div>
   </main>
+}
+
+view LostSave() {
+  <div class="lost-save">
+    <p role="alert">"Your earlier progress couldn't be read."</p>
+    <button class="link" on.click={game.dismiss_lost_save()}>"Dismiss"</button>
+  </div>
 }
 
 view Celebration() {

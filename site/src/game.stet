@@ -14,6 +14,10 @@ const full_steam = 18.0
 live saved = storage.slot("progress", Progress(), on.outside_change: catch_up())
 pub live progress = @saved.value
 
+// This outlasts the next save, which makes the slot readable again. Damage that's done once the
+// page is open loses nothing, since the slot keeps the value that it had.
+pub var has_lost_save = @saved.is_unreadable
+
 live muting = storage.slot("muted", false)
 pub live is_muted = @muting.value
 
@@ -106,6 +110,8 @@ fn catch_up() {
   visit = @progress.visit(@street.name)
   @attempt.restore(visit.letters, visit.printed)
 }
+
+pub fn dismiss_lost_save() { @has_lost_save = false }
 
 pub fn go_to(number: Int) {
   drive.stop()

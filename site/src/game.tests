@@ -271,7 +271,7 @@ test "however a save is damaged, none of it is used, and the message lasts as lo
   expect not tells_of_lost_save(tab) and tab.texts(css(".tally")) == ["4"]
 }
 
-test "whatever saves over progress that was damaged while the page was open, the player is told" {
+test "a save that's damaged while the page is open costs no progress, whatever is done next" {
   set_time_limit(60s)
   tab = open_game()
   type_letters(tab, "PE")
@@ -285,7 +285,10 @@ test "whatever saves over progress that was damaged while the page was open, the
     else => wait(3s)
   }
 
-  expect tells_of_lost_save(tab) and tab.stored(:local, "progress.unread") == `{broken`
+  expect not tells_of_lost_save(tab) and tab.stored(:local, "progress.unread") == `{broken`
+  tab.reload()
+  visit_street(tab, 1)
+  expect drum_letters(tab) == if step == "type" { "PEY___" } else { "PE____" }
 }
 
 test "each tab tells of a lost save until it's dismissed there, even before anything is saved" {
