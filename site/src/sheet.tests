@@ -1,5 +1,6 @@
 import test_tabs { BrowserTab, css }
 import ./helpers { open_game, visit_street }
+import ./plans { plans }
 
 with test_tabs
 
@@ -15,4 +16,19 @@ test "at 1280 by 800, The Grand Avenue's words lie in one row, or in rows of fou
   tab.resize(1280, 800)
   visit_street(tab, 12)
   expect row_sizes(tab) is [7] | [3, 4]
+}
+
+test "in every street, words that need two rows of a wide window are shared evenly" {
+  set_time_limit(120s)
+  tab = open_game()
+  tab.set_reduced_motion(true)
+  for number in 1..=plans.size {
+    visit_street(tab, number)
+    tab.click("Clue for poster 2")
+    for width in [1024, 1280, 1440] {
+      tab.resize(width, 800)
+      rows = row_sizes(tab)
+      expect rows.size <= 2 and rows[rows.size - 1] - rows[0] <= 1
+    }
+  }
 }
