@@ -1,21 +1,13 @@
-.sheet {
-  display: flex;
-  flex-wrap: wrap;
-  grid-area: sheet;
-  align-items: start;
-  justify-content: center;
-  gap: 2px 8px;
-  margin: 0;
-  padding: 0;
-  list-style: none;
-}
+.desk { display: flex; grid-area: sheet; justify-content: center }
 
-li { margin: 0 }
-
-/* The sheet spans the whistle's column too. Where there's room, this centres it over the keys. */
+/* The desk spans the whistle's column too. Given room, this centres the sheet over the keys. */
 @media (width >= 860px) {
-  .sheet::after { content: ""; flex: 1; max-width: 10rem; margin-left: -8px }
+  .desk::after { content: ""; flex: 1; max-width: 10rem }
 }
+
+/* The words are set like a line of text, so that the browser can share them between the rows. */
+.sheet { margin: -1px -4px; padding: 0; list-style: none; text-align: center; text-wrap: balance }
+li { display: inline-block; margin: 1px 4px; vertical-align: top }
 
 .word {
   display: flex;

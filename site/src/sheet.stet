@@ -7,14 +7,16 @@ import ./keyboard
 import ./street { Poster }
 
 pub view Sheet() {
-  <ol class="sheet" aria-label="The posters">
-    for number, poster in game.street.posters key number {
-      <li><Word poster={poster} number={number}/><Clue poster={poster} number={number}/></li>
-      if game.road.squares.get(poster.end) is some(:drain) {
-        <li class="drain"><span class="sr-only">"A drain cover"</span></li>
+  <div class="desk">
+    <ol class="sheet" aria-label="The posters">
+      for number, poster in game.street.posters key number {
+        <li><Word poster={poster} number={number}/><Clue poster={poster} number={number}/></li>
+        if game.road.squares.get(poster.end) is some(:drain) {
+          <li class="drain"><span class="sr-only">"A drain cover"</span></li>
+        }
       }
-    }
-  </ol>
+    </ol>
+  </div>
 }
 
 view Word(poster: Poster, number: Int) {
