@@ -1,6 +1,7 @@
 // The whole page, on an upright phone.
 import test_tabs { BrowserTab, css, open_blank_tab, wait }
-import ./helpers { visit_street }
+import ./helpers { drive_with, visit_street }
+import ./plans { plans }
 
 with test_tabs
 
@@ -39,4 +40,61 @@ test "at 390 by 800, The Grand Avenue is won by touch, and the page never scroll
   wait(12s)
   expect_in_view(tab, "main, #scene, {controls}", 390, 800)
   expect tab.texts(css(".rosette text")) == ["1st"]
+}
+
+fn expect_finger_sized(tab: BrowserTab) {
+  for box in tab.bounding_boxes(css(".hole, {controls}")) {
+    expect box.width >= 24.0 and box.height >= 24.0
+  }
+
+  boxes = tab.bounding_boxes(css("#scene, .notice, .clue, .lost-save, {controls}"))
+  for i, box in boxes { expect not boxes[..i].any(other => other.overlaps(box)) }
+}
+
+test "at 390 by 800, every street is all in view, even with the longest messages" {
+  set_time_limit(180s)
+  tab = open_phone(390, 800, save: each(none, some("compost")))
+  for number, plan in plans {
+    visit_street(tab, number + 1)
+    expect_in_view(tab, "main, #scene, {controls}", 390, 800)
+    expect_finger_sized(tab)
+    before = tab.bounding_boxes(css(controls))
+
+    // This names nearly every word as a weed, and asks for a full drum too.
+    drive_with(tab, "W".repeat(plan.slots - 1))
+    expect_in_view(tab, "main, #scene", 390, 800)
+    expect_finger_sized(tab)
+    expect tab.bounding_boxes(css(controls)) == before
+  }
+
+  visit_street(tab, 11)
+  drive_with(tab, "PYSORNPLE")
+  expect tab.is_visible("Next street")
+  expect_in_view(tab, "main, #scene, .notice button, {controls}", 390, 800)
+}
+
+test "at 360 by 640, every street's controls share a screen, and the whistle shows the drive" {
+  set_time_limit(180s)
+  tab = open_phone(360, 640)
+  for number in 1..=plans.size {
+    visit_street(tab, number)
+    tab.scroll_by(css(".notice"), 0.0, 1000.0)
+    expect_in_view(tab, controls, 360, 640)
+    expect_finger_sized(tab)
+    expect not tab.overflows_horizontally(css("html"))
+    tab.tap("Pull the whistle")
+    wait(1s)
+    expect_in_view(tab, "#scene, .drum", 360, 640)
+  }
+}
+
+test "with every clue open, the whistle still brings the drive into view" {
+  tab = open_phone(360, 640)
+  visit_street(tab, 12)
+  for poster in 1..=7 { tab.tap("Clue for poster {poster}") }
+  tab.scroll_by(css(".notice"), 0.0, 1000.0)
+  expect tab.bounding_box(css("#scene")).y < 0.0
+  tab.tap("Pull the whistle")
+  wait(1s)
+  expect_in_view(tab, "#scene, .drum", 360, 640)
 }
