@@ -13,6 +13,8 @@ It's a web page of HTML and SVG, written in Stet. Stet's pages are experimental,
 - Touch a slot on the drum, or any hole, to light up every hole that shares its letter. The kerbstones show which slot meets each square. A drain cover is a square that uses up one slot.
 - Type a letter, or use the keys on the screen. Left and Right move on, Backspace erases, and Clear empties the drum, with no undo.
 - Pull the whistle, or press Enter. Pull it again for full steam. The notice then names each weed that has all its letters, in street order, and asks for a full drum if a slot is empty.
+- On an upright phone the drum is a strip of slots, and Clear is beside the whistle. With no clues open, a whole street fits 390 by 800, and all but its picture fits 360 by 640. The whistle brings the picture into view. Slots, holes and keys take a touch over at least 24 pixels each way, which for a hole in the picture is a little more than its outline.
+- Where a wide window needs two rows for the words, they're shared evenly.
 - A poster's clue points to one solution, and every street has at least one other. Winning with no clues earns first prize, with one or two second, and with more third. The first win settles it.
 - The street's nameplate lists the town, and no street is locked. Every real word goes in the seed album as its plant comes up, and a street is won as soon as it has all its plants. All of this is kept in the browser, whose tabs share each street's drum.
 - If the saved progress can't be read, even for one bad field, the game starts afresh and says so above the picture, until the player dismisses that or leaves the page. The next save keeps the old text under "progress.unread". Until then, each visit shows the message again. A page that's already open keeps the progress that it has, so it shows no message.

@@ -111,3 +111,24 @@ h1 {
     max-width: none;
   }
 }
+
+/* An upright phone has a short bench, so that the street fits on the screen with it. */
+@media (width < 560px) {
+  header { gap: 2px 0.25rem; padding-block: 2px 4px }
+  h1 { font-size: 1.1rem; line-height: 1.375rem }
+
+  /* Any shorter, and a hole in the picture would be under 24 pixels wide to a finger. */
+  .stage { min-height: 214px; max-height: none }
+
+  .bench {
+    position: relative;
+    grid-template:
+      "notice notice"
+      "sheet sheet"
+      "dial dial"
+      "keys keys"
+      "clear whistle" / 4.5rem minmax(0, 1fr);
+    gap: 4px 1rem;
+    padding: 2px 6px 8px;
+  }
+}

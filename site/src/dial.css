@@ -64,3 +64,40 @@ small {
   font-size: 0.85rem;
   font-style: italic;
 }
+
+/* On an upright phone the drum is unrolled into a strip. Clear goes in the bench's corner, where a
+   finger that misses a slot won't hit it. */
+@media (width < 560px) {
+  .dial {
+    position: static;
+    display: flex;
+    justify-content: center;
+    gap: 4px;
+    width: auto;
+    height: auto;
+    padding: 4px;
+    border-radius: 8px;
+    background: var(--green);
+    box-shadow: none;
+  }
+
+  .spoke { position: static; flex: 0 1 3rem; rotate: none }
+  .spoke::before { content: none }
+
+  .spoke button {
+    position: static;
+    grid-template: 1fr auto / 100%;
+    gap: 0;
+    width: 100%;
+    height: 2.25rem;
+    border-width: 2px 2px 0;
+    border-radius: 5px;
+    font-size: 1.1rem;
+    translate: none;
+    rotate: none;
+  }
+
+  .spoke button[aria-pressed="true"] { box-shadow: 0 0 0 2px var(--paper) }
+  small { position: static; width: 100%; border-radius: 0; box-shadow: none; line-height: 13px }
+  .hub { inset: 6px 0 0; grid-area: clear; border-radius: 2rem; font-size: 1rem }
+}

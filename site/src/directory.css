@@ -30,3 +30,7 @@ small { display: block; color: var(--red); font-size: 0.85rem }
 .streets .nameplate { min-height: 4.2rem }
 .pin { flex: none; width: 2.1rem }
 .terms { margin-top: 1rem; font-size: 0.95rem; font-style: italic; text-align: center }
+
+@media (width < 560px) {
+  #directory { height: 2.25rem; padding-block: 0 }
+}

@@ -18,3 +18,8 @@ button:active { translate: 0 2px; box-shadow: none }
 @media (hover: hover) {
   button:hover { background: var(--paper) }
 }
+
+@media (width < 560px) {
+  .keyboard { gap: 5px }
+  button { min-height: 2.125rem }
+}

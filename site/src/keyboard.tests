@@ -38,12 +38,12 @@ test "whatever had the focus, any key on either keyboard brings it to the cursor
   expect tab.is_focused("Poster 2, letter 5")
 }
 
-test "on a phone, the keys on the screen stay put while the drum is out of sight" {
+test "in a small window, the keys on the screen stay put while the drum is out of sight" {
   tab = open_game()
   tab.set_reduced_motion(true)
-  tab.resize(390, 700)
+  tab.resize(600, 640)
   before = tab.bounding_box(css(".keyboard"))
-  expect tab.bounding_box("Slot 2").y > 700.0
+  expect tab.bounding_box("Slot 2").y > 640.0
   tab.tap("P")
   expect tab.bounding_box(css(".keyboard")) == before and drum_letters(tab) == "P_____"
 }

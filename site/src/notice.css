@@ -8,3 +8,7 @@
 }
 
 p { margin: 0; font-style: italic; line-height: 1.25; text-align: center; text-wrap: balance }
+
+@media (width < 560px) {
+  .notice { min-height: 2.5rem; font-size: 0.9rem }
+}

@@ -32,11 +32,12 @@ test "at 390 by 800, The Grand Avenue is won by touch, and the page never scroll
   tab = open_phone(390, 800)
   visit_street(tab, 12)
   expect tab.bounding_boxes(css(controls)).size == 7 + 11 + 27 + 1
-  for target in ["F", "R", "E", "N", "T", "H", "P", "O", "O", "S", "Pull the whistle"] {
+  for letter in "FRENTHPOOS".chars {
+    tab.tap(css(".keyboard button", text: "{letter}"))
     expect_in_view(tab, "main, #scene, {controls}", 390, 800)
-    tab.tap(target)
   }
 
+  tab.tap("Pull the whistle")
   wait(12s)
   expect_in_view(tab, "main, #scene, {controls}", 390, 800)
   expect tab.texts(css(".rosette text")) == ["1st"]
@@ -94,7 +95,19 @@ test "with every clue open, the whistle still brings the drive into view" {
   for poster in 1..=7 { tab.tap("Clue for poster {poster}") }
   tab.scroll_by(css(".notice"), 0.0, 1000.0)
   expect tab.bounding_box(css("#scene")).y < 0.0
+
+  // The whistle is now where the last clue was, and an instant tap would count as a double press.
+  wait(1s)
   tab.tap("Pull the whistle")
   wait(1s)
   expect_in_view(tab, "#scene, .drum", 360, 640)
+}
+
+test "a hole in the picture can be touched right up to its corner" {
+  tab = open_phone(360, 640)
+  tab.tap("Poster 2, letter 3")
+  box = tab.bounding_box(css("#square-1 .hole"))
+  tab.finger_down(css(".stage"), box.x + 1.0, box.y + 1.0 - tab.bounding_box(css(".stage")).y)
+  tab.finger_up()
+  expect tab.attribute("Poster 1, letter 2", "aria-pressed") == "true"
 }

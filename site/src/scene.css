@@ -1,16 +1,23 @@
 #scene {
   position: absolute;
   inset: 0;
+  container-type: size;
   overflow: auto hidden;
   background: linear-gradient(#a9d3e2, #e6f1e8 60%);
   scrollbar-width: thin;
 }
 
-svg { display: block; width: 100%; max-width: none; height: 100% }
+svg { display: block; width: 100%; min-width: var(--least-width); max-width: none; height: 100% }
+
+/* On an upright phone, the street may have to be smaller still to fit its height. */
+@media (width < 560px) {
+  svg { min-width: min(var(--least-width), 100cqh * var(--aspect)) }
+}
 
 .letter { fill: var(--ink); font: bold 39px var(--font-type) }
 .hole text { fill: var(--pencil); font: italic 36px var(--font-sans) }
 .hole { cursor: pointer }
+.touch-area { fill: transparent }
 
 .hole rect {
   fill: color-mix(in srgb, var(--slot) 10%, white);

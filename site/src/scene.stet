@@ -13,8 +13,9 @@ import ./weed { Weed }
 // There's room before the first poster for the steamroller to wait.
 const parking_space = 340.0
 const end_margin = 24.0
+const picture_height = 530.0
 
-// Where the street would have to be smaller than this to fit, it scrolls instead.
+// Where the street would have to be smaller than this to fit across the window, it scrolls instead.
 const smallest_scale = 0.48
 
 pub view Scene() {
@@ -40,9 +41,10 @@ pub view Scene() {
 
   <div id="scene" class.driving={game.is_driving}>
     <svg
-      viewBox="{-@start_margin} -290 {@width} 530"
+      viewBox="{-@start_margin} -290 {@width} {picture_height}"
       preserveAspectRatio="xMidYMax meet"
-      style.min-width="{@width * smallest_scale}px"
+      style.--least-width="{@width * smallest_scale}px"
+      style.--aspect={@width / picture_height}
       role="img"
       aria-label="{game.street.name}, with {game.street.posters.size} posters laid along it"
     >
@@ -111,6 +113,7 @@ view Paving(position: Size, square: Square, on.choose) {
         on.pointermove={game.hover(@slot)}
         on.pointerleave={game.hover(none)}
       >
+        <path class="touch-area" d="M-30 116h60v64h-60z"/>
         <rect x="-19" y="123" width="38" height="50" rx="6"/>
         <text y="161">{glyph(game.impression[position])}</text>
       </g>

@@ -61,3 +61,13 @@ b {
   border-radius: 50%;
   background: repeating-linear-gradient(90deg, #3c3b40 0 2px, #aaa7a3 0 4px);
 }
+
+/* Three words fit in a row of an upright phone. */
+@media (width < 560px) {
+  .sheet, li { margin-block: 0 }
+  .word { gap: 1px; padding: 3px }
+  b { min-width: 0.95rem; height: 1.5rem; font-size: 1.05rem; line-height: 1.7rem }
+  .hole { width: max(24px, 1.5rem) }
+  .clue button { padding-block: 0; line-height: 1.5rem }
+  .drain { width: 1rem; height: 1rem; margin-top: 0.9rem; border-width: 2px }
+}
