@@ -23,7 +23,7 @@ svg text { text-anchor: middle; user-select: none }
 /* Each slot has a colour, which its holes and kerbstones share. They all carry its number too. */
 .slot-0 { --slot: #c23a30 }
 .slot-1 { --slot: #1f6fae }
-.slot-2 { --slot: #a86f00 }
+.slot-2 { --slot: #966300 }
 .slot-3 { --slot: #357d38 }
 .slot-4 { --slot: #8348ad }
 .slot-5 { --slot: #0c7f82 }
