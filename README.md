@@ -10,7 +10,7 @@ It's a web page of HTML and SVG, written in Stet. Stet's pages are experimental,
 
 ## How to play
 
-- Touch a slot on the drum, or any hole, to light up every hole that shares its letter. The kerbstones show which slot meets each square. A drain cover is a square that uses up one slot.
+- Touch a slot on the drum, or any hole, to light up every hole that shares its letter. A lit hole is filled with its slot's colour and has a dark arrow over it, and in the picture it has a frame too. The kerbstones show which slot meets each square. A drain cover is a square that uses up one slot.
 - Type a letter, or use the keys on the screen. Left and Right move on, Backspace erases, and Clear empties the drum, with no undo.
 - Pull the whistle, or press Enter. Pull it again for full steam. The notice then names each weed that has all its letters, in street order, and asks for a full drum if a slot is empty.
 - On an upright phone the drum is a strip of slots, and Clear is beside the whistle. With no clues open, a whole street fits 390 by 800, and all but its picture fits 360 by 640. The whistle brings the picture into view. Slots, holes and keys take a touch over at least 24 pixels each way, which for a hole in the picture is a little more than its outline.

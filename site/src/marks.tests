@@ -93,7 +93,7 @@ test "a hole's pixels change, in its fill and above it, just when it's lit"
         if hole.x < 0.0 or hole.x + hole.width > F64(width) { continue }
         (x, y) = (hole.x + hole.width / 2.0, hole.y + hole.height / 2.0)
         face = BoundingBox { x: x - 6.0, y: y - 9.0, width: 12.0, height: 18.0 }
-        above = BoundingBox { x: x - 6.0, y: hole.y - 5.0, width: 12.0, height: 4.0 }
+        above = BoundingBox { x: x - 6.0, y: hole.y - 8.0, width: 12.0, height: 7.0 }
         fill = share_changed("chosen", "pointed", face, 10)
         mark = share_changed("chosen", "pointed", above, 80)
         if slots_of_holes[i] == slot or slots_of_holes[i] == other {

@@ -40,6 +40,10 @@ svg { display: block; width: 100%; min-width: var(--least-width); max-width: non
   rotate: -3deg;
 }
 
+/* A lit hole has a frame, as well as its arrow, so that it doesn't depend on colour. */
+.mark { display: none; fill: none; stroke: var(--ink); stroke-width: 4; stroke-linejoin: round }
+.lit .mark { display: inline }
+
 .lit .hole rect {
   fill: color-mix(in srgb, var(--slot) 26%, white);
   stroke: var(--slot);
@@ -54,7 +58,7 @@ svg { display: block; width: 100%; min-width: var(--least-width); max-width: non
 .trail { fill: none; stroke-linecap: round; pointer-events: none }
 .halo { stroke: white; stroke-width: 10; stroke-dasharray: 0 16 }
 .hop { stroke: var(--slot); stroke-width: 6.5; stroke-dasharray: 0 16 }
-.arrow { fill: var(--slot); stroke: white; stroke-width: 2 }
+.arrow { fill: var(--ink); stroke: white; stroke-width: 2 }
 
 @media (prefers-reduced-motion: no-preference) {
   #scene:not(.driving) { scroll-behavior: smooth }

@@ -114,6 +114,7 @@ view Paving(position: Size, square: Square, on.choose) {
         on.pointerleave={game.hover(none)}
       >
         <path class="touch-area" d="M-30 116h60v64h-60z"/>
+        <path class="mark" d="M-26 116h52v64h-52z"/>
         <rect x="-19" y="123" width="38" height="50" rx="6"/>
         <text y="161">{glyph(game.impression[position])}</text>
       </g>
@@ -135,7 +136,7 @@ view Trail(slot: Size) {
         <path class="halo" d={hop}/>
         <path class="hop" d={hop}/>
       }
-      <path class="arrow" d="M{x} 20l-13-22h26z"/>
+      <path class="arrow" d="M{x} 18l-19-26h38z"/>
     }
   </g>
 }

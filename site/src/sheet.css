@@ -30,6 +30,7 @@ b {
 }
 
 .hole {
+  position: relative;
   display: block;
   width: 1.7rem;
   border-radius: 4px;
@@ -45,7 +46,21 @@ b {
   text-align: center;
 }
 
+/* A lit hole has an arrow, as it does in the picture, so that it doesn't depend on colour. */
+.mark {
+  position: absolute;
+  top: -9px;
+  left: calc(50% - 10px);
+  display: none;
+  width: 20px;
+  height: 13px;
+  fill: var(--ink);
+  stroke: white;
+  pointer-events: none;
+}
+
 .hole.lit { background: var(--slot); color: white }
+.hole.lit .mark { display: block }
 .hole[aria-pressed="true"] { outline: 2px solid var(--ink); outline-offset: 1px }
 
 /* A clue wraps to its word's width, so that reading one doesn't push the words about. */

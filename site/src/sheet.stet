@@ -71,6 +71,7 @@ view Hole(position: Size, label: Str) {
     on.pointermove={game.hover(@slot)}
     on.pointerleave={game.hover(none)}
   >
+    <svg class="mark" viewBox="0 0 20 13" aria-hidden="true"><path d="M1 1h18l-9 11z"/></svg>
     <b>{@letter}</b>
     <small>"{@slot + 1}"</small>
   </button>
