@@ -4,8 +4,9 @@ A word puzzle with a steamroller. Posters for the flower show lie end to end alo
 
 It's a web page of HTML and SVG, written in Stet. Stet's pages are experimental, and this one has only been tried in Chromium.
 
-    stet run --watch    # serves the page
-    stet test           # needs Node 22.15 or later, and Chromium
+    stet run --watch       # serves the page
+    stet test              # needs Node 22.15 or later, and Chromium
+    stet test --scripts    # also reads the lit holes' pixels
     stet prove
 
 ## How to play
@@ -21,6 +22,12 @@ It's a web page of HTML and SVG, written in Stet. Stet's pages are experimental,
 - Progress may not outlast a browser's crash, which can lose the last minute of saves. If two tabs save in the same instant, one of those saves may be lost.
 
 ## The rules, and how they're kept
+
+**These must always hold:**
+
+- Touching a slot visibly marks every hole that it will reach, and no other, on any screen.
+- A save that could once be read keeps all its letters, clues, rosettes and packets.
+- A drum that could once win a street still wins it, so words are only ever added to the list.
 
 **Proved,** for any street, any drum that fits it, and any saved progress:
 
@@ -53,9 +60,11 @@ It's a web page of HTML and SVG, written in Stet. Stet's pages are experimental,
 **Only tested:** what the page draws and how it responds.
 
 - In all twelve streets, the tests read back every slot's lit holes and arrows, the pencilled letters, and where the posters and drain covers are drawn. They're compared with the streets as they're written out in plans.tests, where a new street needs a line. (scene.tests)
+- In the last street, screenshots of a wide window and of a phone are compared in grey, before and after a drive. Each hole that's in view must change its fill and gain a mark just when it's lit, on the sheet and in the picture. Stet's tests can't read a screenshot, so site/read_screenshots.mjs does that for them. (marks.tests, run by test/marks.sh)
+- All twelve streets are measured at 390 by 800 and 360 by 640, and their rows of words are counted in three wide windows. That's with the fonts of the machine that runs the tests. (phone.tests, sheet.tests)
 - The turning of the steamroller's drum and of the dial is measured on the screen at every square of five streets, which have drums of each size and up to three drain covers. (roller.tests)
 - The whole town is won twice, first with its own answers, and then with a different drum in every street. (directory.tests)
-- Other tests cover typing, clues, rosettes, the album, reloading, the focus, two tabs at once, a street that scrolls and a phone's screen either way round. No test looks at a colour, since Stet's tests can only read a canvas's. The sounds are run, but nobody has listened to them.
+- Other tests cover typing, clues, rosettes, the album, the weeds that the notice names, reloading, damaged saves, the focus, two tabs at once, a street that scrolls and a phone's screen either way round. Each slot's colour in style.css is tested for a contrast of 4.5:1 on white. The sounds are run, but nobody has listened to them.
 
 The word list, site/src/words.txt, has about 8,000 words of three to five letters, with plurals and both British and American spellings. It was written for this game and not taken from a dictionary, so it will lack some rarer words. To add one, put it anywhere in the file in capitals.
 
