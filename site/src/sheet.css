@@ -65,7 +65,7 @@ b {
 
 /* A clue wraps to its word's width, so that reading one doesn't push the words about. */
 .clue { contain: inline-size; font-size: 0.85rem; text-align: center }
-.clue p { margin: 0.25rem 0 0; line-height: 1.1 }
+.clue p { margin: 0.25rem 0 6px; line-height: 1.1 }
 .clue button { padding: 0.15rem 0.6rem; font-size: inherit }
 
 .drain {
