@@ -21,6 +21,24 @@ It's a web page of HTML and SVG, written in Stet. Stet's pages are experimental,
 - If the saved progress can't be read, even for one bad field, the game starts afresh and says so above the picture, until the player dismisses that or leaves the page. The next save keeps the old text under "progress.unread". Until then, each visit shows the message again. A page that's already open keeps the progress that it has, so it shows no message.
 - Progress may not outlast a browser's crash, which can lose the last minute of saves. If two tabs save in the same instant, one of those saves may be lost.
 
+## Country lanes
+
+Beyond the town are three grades of lane, each numbered from 1 to 999. None is locked, and they play just as the streets do.
+
+| Grade | Slots | Posters | Drain covers |
+|-|-|-|-|
+| Gentle | 6 | 4 or 5 | none |
+| Middling | 8 | 5 or 6 | 1 |
+| Stiff | 10 | 7 | 2 or 3 |
+
+- A lane's answer is made of different words from a stock of everyday ones, each with its own clue. No two lanes have the same set of words, and each grade's first 50 use at least 150. Any listed word still counts, and at most 20 drums win a lane.
+- Each poster has two or three holes and a printed letter, and shares a slot with another poster. A drain cover lies alone between two posters. Every slot reaches a hole, and at most two reach only one.
+- The town's list shows how many lanes of each grade are won, offers the lowest that isn't, and takes a number. That's digits only, though spaces round them and zeros before them are ignored. Anything else gets a sentence about 1 to 999.
+- The list also offers every unfinished lane, by grade and then number. That's one that isn't won, and has a letter set or a clue read.
+- "Next lane" opens the next of the same grade that isn't won, going round from 999 to 1, or the notice says that there's none. "Best in show" has a button for the lanes.
+- An open lane's address names it, as in `/?lane=stiff-42`, and carries nothing else. In the town the address is plain, and the plain address resumes the last street or lane. So does the address of a lane that doesn't exist, with a message that lasts until it's dismissed or the player moves on. Moving about adds nothing to the browser's history.
+- Each lane keeps its own drum, clues and rosette, and shares the album. Lanes never count towards the town's twelve or "Best in show", and "Next street" stays in the town.
+
 ## The rules, and how they're kept
 
 **These must always hold:**
@@ -28,6 +46,9 @@ It's a web page of HTML and SVG, written in Stet. Stet's pages are experimental,
 - Touching a slot visibly marks every hole that it will reach, and no other, on any screen.
 - A save that could once be read keeps all its letters, clues, rosettes and packets.
 - A drum that could once win a street still wins it, so words are only ever added to the list.
+- Every lane is won by the everyday words that its clues point to.
+- A grade and number always give the same posters, drain covers and answer, for everyone, whatever they've played and whatever words the game learns later.
+- A save from before the lanes keeps all its letters, clues, rosettes and packets, and playing one street or lane never changes another.
 
 **Proved,** for any street, any drum that fits it, and any saved progress:
 
