@@ -12,4 +12,8 @@ fn split_entry(entry: Str) -> (Text, Text) {
   (word, clue)
 }
 
-pub fn clue_for(word: Str) -> Text { clues.get(word) else panic("a word isn't in the stock") }
+pub fn clue_for(word: Str) -> Str {
+  from constants
+
+  clues.get(word) else panic("a word isn't in the stock")
+}

@@ -1,0 +1,187 @@
+// Every one of the lanes is held to each rule. These tests look at the street that the game is
+// given, and work out slots and solutions for themselves.
+import codec
+import sha256
+import ./drum { Drum }
+
+const word_list: Str = embed "words.txt"
+
+fn all_lanes(grade: Grade) -> List<Street> {
+  List.filled_by(999, i => street_of(Lane { grade, number: i + 1 }))
+}
+
+// The words that a street's clues point to, found from the clues alone.
+fn clued_words(street: Street, by_clue: Map<Text, Text>) -> List<Text> {
+  street.posters.map(poster => copy by_clue.get(poster.clue) else panic("no word has that clue"))
+}
+
+fn words_by_clue() -> Map<Text, Text> {
+  Map.of(stock.words, word => (stock.clue_for(word), copy word))
+}
+
+// A street's squares as text, with _ for a hole and # for a drain cover.
+fn drawn(street: Street) -> Text {
+  street.road.squares
+    .map(square => match square {
+      :printed(letter) => "{Char(letter)}"
+      :hole => "_"
+      :drain => "#"
+    })
+    .join("")
+}
+
+// The drum with this word's missing letters set in it, or none if a slot has another letter.
+fn with_word(letters: [u8], squares: Str, start: Int, word: Str) -> List<u8>? {
+  var set: List<u8> = letters
+  for at, letter in word.bytes {
+    if squares[start + at] != '_' { continue }
+    slot = (start + at) % letters.size
+    if set[slot] != '_' and set[slot] != letter { return none }
+    set[slot] = letter
+  }
+
+  set
+}
+
+test "Stiff Lane 42 has its name, its squares and its clues" {
+  street = street_of(Lane { grade: :stiff, number: 42 })
+  expect street.name == "Stiff Lane 42" and drawn(street) == "_T_R___V_#_TIC_#_X__LO__S___P_L_U_"
+  expect street.posters[0].clue == "The bird that brings babies"
+}
+
+test "every lane is won by the stock words that its clues point to" {
+  by_clue = words_by_clue()
+  for street in all_lanes(each(Grade.all)) {
+    answer = clued_words(street, by_clue)
+    var letters = List.filled(street.road.drum_size, u8('_'))
+    for number, poster in street.posters {
+      letters =
+        with_word(letters, drawn(street), poster.start, answer[number]) else panic("a clash")
+    }
+
+    drum = Drum.spelled(letters.utf8_lossy(), letters.size)
+    expect street.words(drum) == answer and street.is_solved_by(drum)
+  }
+}
+
+test "every lane has its grade's slots, posters and drain covers" {
+  (grade, slots, posters, drains) = each(
+    (Grade.gentle, 6, (4, 5), (0, 0)),
+    (Grade.middling, 8, (5, 6), (1, 1)),
+    (Grade.stiff, 10, (7, 7), (2, 3)),
+  )
+  expect lanes_of(grade).lines().size == 999
+  for street in all_lanes(grade) {
+    squares = drawn(street)
+    expect street.road.drum_size == slots
+    expect posters.0 <= street.posters.size <= posters.1
+    expect drains.0 <= squares.bytes.count(square => square == '#') <= drains.1
+    expect not squares.starts_with("#")
+      and not squares.ends_with("#")
+      and not squares.contains("##")
+  }
+}
+
+test "in every lane, the posters have two or three holes, and the slots tie them together" {
+  for street in all_lanes(each(Grade.all)) {
+    var slots_of_posters = List<List<Int>>()
+    for poster in street.posters {
+      var slots = List<Int>()
+      for position in poster.start..poster.end {
+        if street.road.squares[position] is :hole { slots.push(position % street.road.drum_size) }
+      }
+
+      expect 2 <= slots.size <= 3 and slots.size < poster.end - poster.start
+      slots_of_posters.push(slots)
+    }
+
+    // A poster is shorter than a turn of the drum, so it never has two of one slot's holes.
+    reached =
+      List.filled_by(street.road.drum_size, slot => slots_of_posters.count(it => it.has(slot)))
+    expect not reached.has(0) and reached.count(holes => holes == 1) <= 2
+    expect slots_of_posters.all(slots => slots.any(slot => reached[slot] > 1))
+  }
+}
+
+test "no answer has a word twice, no two have the same words, and the first 50 vary" {
+  by_clue = words_by_clue()
+  var answers = Set<List<Text>>()
+  for grade in Grade.all {
+    var used = Set<Text>()
+    for i, street in all_lanes(grade) {
+      answer = clued_words(street, by_clue)
+      expect Set.of(answer).size == answer.size
+      answers.add(answer.sorted())
+      for word in answer { used.add(word) }
+      if i + 1 == 50 { expect used.size >= 150 }
+    }
+  }
+
+  expect answers.size == 3 * 999
+}
+
+// Every listed word, under each way of writing it with holes, such as "P_A_".
+fn words_by_pattern() -> Map<Text, List<Text>> {
+  var patterns = Map<Text, List<Text>>()
+  for word in word_list.words() {
+    for holes in 0..1 << word.size {
+      var pattern = ""
+      for at, letter in word.bytes {
+        pattern.push_char(if (holes >> at) & 1 == 1 { '_' } else { Char(letter) })
+      }
+
+      patterns.get_or_insert(pattern, []).push(word)
+    }
+  }
+
+  patterns
+}
+
+fn winning_drums(street: Street, patterns: Map<Text, List<Text>>) -> List<Text> {
+  squares = drawn(street)
+  var drums: List<List<u8>> = [List.filled(street.road.drum_size, u8('_'))]
+  for poster in street.posters {
+    drums = drums.flat_map(letters => {
+      var pattern = ""
+      for position in poster.start..poster.end {
+        pattern.push_char(
+          Char(
+            if squares[position] == '_' {
+              letters[position % letters.size]
+            } else {
+              squares[position]
+            }
+          )
+        )
+      }
+
+      fitting = patterns.get(pattern) else return []
+      fitting.filter_map(word => with_word(letters, squares, poster.start, word))
+    })
+  }
+
+  drums.map(letters => letters.utf8_lossy())
+}
+
+test "at least one drum wins each lane, and at most 20" {
+  set_time_limit(180s)
+  patterns = words_by_pattern()
+  for street in all_lanes(each(Grade.all)) {
+    drums = winning_drums(street, patterns)
+    expect 1 <= drums.size <= 20
+    expect drums.all(letters => street.is_solved_by(Drum.spelled(letters, letters.size)))
+  }
+}
+
+// Players have saves and links that depend on these lanes. If this fails, put the lanes back.
+test "no lane's posters, drain covers or answer have changed" {
+  (grade, digest) = each(
+    (Grade.gentle, "6b903090698ad73d"),
+    (Grade.middling, "3e17af624a233685"),
+    (Grade.stiff, "cce19a7d82b4e847"),
+  )
+  by_clue = words_by_clue()
+  lanes =
+    all_lanes(grade).map(street => "{drawn(street)} {clued_words(street, by_clue).join(" ")}\n")
+  expect codec.hex(sha256.sha256(lanes.join("")))[..16] == digest
+}
