@@ -25,7 +25,7 @@ h1 {
   font-style: italic;
 }
 
-.lost-save {
+.warning-bar {
   display: flex;
   align-items: center;
   justify-content: center;
@@ -35,8 +35,8 @@ h1 {
   font-size: 0.95rem;
 }
 
-.lost-save p { margin: 0 }
-.lost-save button { min-height: 1.75rem; padding: 0 0.75rem; outline-color: white; color: inherit }
+.warning-bar p { margin: 0 }
+.warning-bar button { min-height: 1.75rem; padding: 0 0.75rem; outline-color: white; color: inherit }
 
 /* The street gets whatever height the bench leaves. */
 

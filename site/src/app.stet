@@ -26,14 +26,22 @@ view Page() {
         <Icon name={if game.is_muted { icons.volume_x } else { icons.volume_2 }}/>
       </button>
     </header>
-    if game.has_lost_save { <LostSave/> }
+    if game.has_lost_save {
+      <Warning
+        text="Your earlier progress couldn't be read."
+        on.dismiss={game.dismiss_lost_save()}
+      />
+    }
+    if game.has_bad_link {
+      <Warning text="There's no such lane." on.dismiss={game.dismiss_bad_link()}/>
+    }
     <div class="stage">
-      <Scene key={game.street_number}/>
+      <Scene key={game.street.name}/>
       if game.is_in_bloom { <Celebration/> }
     </div>
     <div class="bench">
-      <Dial key={game.street_number}/>
-      <Sheet key={game.street_number}/>
+      <Dial key={game.street.name}/>
+      <Sheet key={game.street.name}/>
       <Notice/>
       <Keyboard/>
       <Whistle/>
@@ -41,10 +49,10 @@ view Page() {
   </main>
 }
 
-view LostSave() {
-  <div class="lost-save">
-    <p role="alert">"Your earlier progress couldn't be read."</p>
-    <button class="link" on.click={game.dismiss_lost_save()}>"Dismiss"</button>
+view Warning(text: Str, on.dismiss) {
+  <div class="warning-bar">
+    <p role="alert">{text}</p>
+    <button class="link" on.click={on.dismiss()}>"Dismiss"</button>
   </div>
 }
 

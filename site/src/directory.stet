@@ -11,7 +11,7 @@ pub view Directory() {
 
   <button class="plain nameplate" id="directory" aria-haspopup="dialog" on.click={@is_open = true}>
     <b>{game.street.name}</b>
-    <small>"{game.street_number + 1} of {town.streets.size}"</small>
+    if game.place is :town(number) { <small>"{number + 1} of {town.streets.size}"</small> }
     <Icon name={icons.chevron_down}/>
   </button>
   if @is_open {
@@ -26,9 +26,9 @@ pub view Directory() {
           <button
             class="plain nameplate"
             id="street-{number}"
-            aria-current={number == game.street_number}
+            aria-current={game.place == :town(number)}
             on.click={
-              game.go_to(number)
+              game.go_to(:town(number))
               @is_open = false
             }
           >

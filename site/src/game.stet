@@ -1,8 +1,11 @@
 // The game's state, and what the player can do to it.
+import router
 import storage
 import ./attempt { Adjustment, Attempt }
 import ./drum { spell }
 import ./harvest { harvest }
+import ./lane { Lane }
+import ./place { Place }
 import ./progress { Progress }
 import ./sound { Sound }
 import ./town
@@ -21,8 +24,10 @@ pub var has_lost_save = @saved.is_unreadable
 live muting = storage.slot("muted", false)
 pub live is_muted = @muting.value
 
-pub var street_number: Int = town.streets.find_where(it => it.name == @progress.street) else 0
-pub var attempt = resume(@street_number)
+// The address is only read as the page opens. From then on it follows the player.
+pub var place: Place = if linked_lane() is some(lane) { :country(lane) } else { Place.named(@progress.street) }
+pub var has_bad_link = router.query("lane") is not none and linked_lane() is none
+pub var attempt = resume(@place)
 
 // A slot shows its holes once the pointer moves over it, until that leaves or the cursor moves. One
 // that only scrolls or turns under a resting pointer doesn't count.
@@ -88,19 +93,27 @@ task keep_growth {
   if harvested != @progress { @saved.change(it => harvest(edit it, grown)) }
 }
 
+task arrive {
+  if linked_lane() is not none { remember_place() }
+  router.replace(@place.address())
+}
+
+fn linked_lane() -> Lane? { Lane.from_slug(try router.query("lane")) }
+
 // The next street that's still to be won, going round to the start of the town if need be.
-pub fn next_street() -> Int? {
+pub fn next_street(from: Int) -> Int? {
   for ahead in 1..town.streets.size {
-    number = (@street_number + ahead) % town.streets.size
+    number = (from + ahead) % town.streets.size
     if not @progress.is_won(town.streets[number].name) { return number }
   }
 
   none
 }
 
-fn resume(number: Int) -> Attempt {
-  visit = @progress.visit(town.streets[number].name)
-  Attempt(town.streets[number], visit.letters, visit.printed)
+fn resume(place: Place) -> Attempt {
+  puzzle = place.street()
+  visit = @progress.visit(puzzle.name)
+  Attempt(puzzle, visit.letters, visit.printed)
 }
 
 // Another tab may have played in this street. A tab that was asleep isn't told, so this also comes
@@ -113,12 +126,21 @@ fn catch_up() {
 
 pub fn dismiss_lost_save() { @has_lost_save = false }
 
-pub fn go_to(number: Int) {
+pub fn dismiss_bad_link() { @has_bad_link = false }
+
+pub fn go_to(place: Place) {
   drive.stop()
-  @street_number = number
-  @attempt = resume(number)
+  @place = place
+  @attempt = resume(place)
+  @has_bad_link = false
   show_cursor()
-  @saved.change(it => it.move_to(town.streets[number].name))
+  remember_place()
+  router.replace(place.address())
+}
+
+fn remember_place() {
+  name = copy @street.name
+  @saved.change(it => it.move_to(name))
 }
 
 pub fn hover(slot: Size?) { @hovered_slot = slot }

@@ -2,8 +2,8 @@
 import test_tabs { BrowserTab, css, open_blank_tab, open_tab, wait }
 
 // A whole drive takes less work at a low frame rate.
-pub fn open_game() -> BrowserTab {
-  tab = open_tab("/")
+pub fn open_game(address: Str = "/") -> BrowserTab {
+  tab = open_tab(address)
   tab.set_frame_rate(10)
   tab
 }
@@ -44,6 +44,8 @@ pub fn visit_street(tab: BrowserTab, number: Int) {
   tab.click(css("#directory"))
   tab.click(css("#street-{number - 1}"))
 }
+
+pub fn nameplate(tab: BrowserTab) -> Text { tab.texts(css("#directory b")).join("") }
 
 // How far across the window an element's middle is.
 pub fn middle(tab: BrowserTab, selector: Str) -> F64 {

@@ -4,15 +4,15 @@ import ./game
 pub view Notice() {
   <div class="notice">
     <p role="status">{message()}</p>
-    if game.is_in_bloom and game.next_street() is some(number) {
-      <button class="primary" on.click={game.go_to(number)}>"Next street"</button>
+    if game.is_in_bloom and game.place is :town(here) and game.next_street(here) is some(number) {
+      <button class="primary" on.click={game.go_to(:town(number))}>"Next street"</button>
     }
   </div>
 }
 
 fn message() -> Text {
   if game.is_driving { return "Stand well back, please." }
-  if game.is_in_bloom and game.next_street() is none {
+  if game.is_in_bloom and game.place is :town(here) and game.next_street(here) is none {
     return "Best in show! The whole town is in bloom, and most streets have other words to grow."
   }
 

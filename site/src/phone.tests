@@ -48,7 +48,7 @@ fn expect_finger_sized(tab: BrowserTab) {
     expect box.width >= 24.0 and box.height >= 24.0
   }
 
-  boxes = tab.bounding_boxes(css("#scene, .notice, .clue, .lost-save, {controls}"))
+  boxes = tab.bounding_boxes(css("#scene, .notice, .clue, .warning-bar, {controls}"))
   for i, box in boxes { expect not boxes[..i].any(other => other.overlaps(box)) }
 }
 

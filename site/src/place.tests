@@ -1,0 +1,129 @@
+// Lanes that are opened by their addresses, and how they get on with the town.
+import test_tabs { BrowserTab, css, open_blank_tab, role, wait }
+import ./helpers {
+  drive_with, drum_letters, nameplate, open_game, open_saved_game, sheet_letters, type_letters,
+  visit_street,
+}
+
+import ./stock
+
+with test_tabs
+
+fn layout(tab: BrowserTab) -> Text {
+  pieces =
+    tab.texts(css(".sheet > li")).map(text => if text == "A drain cover" { "#" } else { "P" })
+  pieces.join("")
+}
+
+test "a lane's address shows a friend the same lane, with none of the sender's progress" {
+  set_time_limit(60s)
+  tab = open_game("/?lane=stiff-42")
+  for poster in [1, 4, 7] { tab.click("Clue for poster {poster}") }
+  type_letters(tab, "SO")
+  expect tab.address() == "/?lane=stiff-42"
+
+  friend = open_blank_tab(browser: "friend")
+  friend.store(:local, "progress", `{"street":"Potting Lane"}`)
+  friend.visit(tab.address())
+  expect nameplate(friend) == "Stiff Lane 42" and drum_letters(friend) == "__________"
+  expect sheet_letters(friend) == "_T_R_" + "__V_" + "_TIC_" + "_X_" + "_LO__" + "S___P" + "_L_U_"
+  expect layout(friend) == "PP#P#PPPP" and layout(tab) == layout(friend)
+  expect friend.count(css(".clue p")) == 0
+
+  tab.reload()
+  expect drum_letters(tab) == "SO________"
+  expect tab.texts(css(".clue p"))
+    == ["The bird that brings babies", "It chops the logs", "White powder for baking"]
+  drive_with(tab, "SOORKWAMEF")
+  expect tab.texts(css(".rosette text")) == ["3rd"]
+
+  tab.visit("/?lane=gentle-42")
+  expect nameplate(tab) == "Gentle Lane 42" and drum_letters(tab) == "______"
+  expect tab.count(css(".clue p, .rosette, #scene .plant")) == 0
+}
+
+test "the plain address resumes the last street or lane, and then names it if it's a lane" {
+  tab = open_game("/?lane=middling-3")
+  tab.visit("/")
+  expect nameplate(tab) == "Middling Lane 3" and tab.address() == "/?lane=middling-3"
+  visit_street(tab, 2)
+  expect tab.address() == "/"
+  tab.reload()
+  expect nameplate(tab) == "Potting Lane" and tab.address() == "/"
+  expect not tab.has_text(css("body"), "no such lane")
+}
+
+test "an address for a lane that doesn't exist resumes the last street, and says so" {
+  tab = open_game()
+  tab.press("p")
+  tab.visit("/?lane={each("gentle-1000", "gentle-0", "steep-1", "stiff", "")}")
+  expect nameplate(tab) == "High Street" and drum_letters(tab) == "P_____" and tab.address() == "/"
+  expect tab.texts(role(:alert)) == ["There's no such lane."]
+  tab.click("Dismiss")
+  expect not tab.has_text(css("body"), "no such lane")
+}
+
+test "such an address resumes the last lane too, and its message goes when the player moves on" {
+  tab = open_game("/?lane=stiff-7")
+  tab.visit("/?lane=stiff-1000")
+  expect nameplate(tab) == "Stiff Lane 7" and tab.address() == "/?lane=stiff-7"
+  expect tab.texts(role(:alert)) == ["There's no such lane."]
+  visit_street(tab, 1)
+  expect not tab.has_text(css("body"), "no such lane")
+}
+
+test "a listed word that isn't in the stock wins a lane's first prize, and goes in the album" {
+  set_time_limit(60s)
+  expect not stock.words.has("SCOUT")
+  tab = open_game("/?lane=gentle-2")
+  drive_with(tab, "SCONRA")
+  expect tab.texts(css(".rosette text")) == ["1st"]
+  expect tab.texts(role(:status)) == ["Gentle Lane 2 is in full bloom!"]
+  tab.click("Seed album")
+  expect tab.texts(css("figcaption")) == ["STRAW", "RUST", "APRON", "SCOUT"]
+}
+
+// The game wrote this before it had lanes.
+const old_save = `{"street":"Potting Lane","visits":{"High Street":{"letters":"PEYBAR",`
+  + `"printed":["PEAS","POPPY","BASIL","PEAR"],"clues":[],"prize":"first"},`
+  + `"Potting Lane":{"letters":"WALMRP","printed":["WORM","APPAL","GROW","ALMON"],"clues":[3]}},`
+  + `"album":["PEAS","POPPY","BASIL","PEAR","WORM","APPAL","GROW"]}`
+
+test "a save from before the lanes loses nothing when a lane is won" {
+  set_time_limit(60s)
+  tab = open_saved_game(old_save)
+  tab.visit("/?lane=gentle-1")
+  tab.set_frame_rate(10)
+  drive_with(tab, "WELDGE")
+  tab.reload()
+  expect tab.texts(css(".rosette text")) == ["1st"]
+
+  visit_street(tab, 1)
+  expect drum_letters(tab) == "PEYBAR" and tab.count(css(".clue p")) == 0
+  expect tab.texts(css(".rosette text")) == ["1st"] and tab.count(css("#scene .plant")) == 4
+  visit_street(tab, 2)
+  expect drum_letters(tab) == "WALMRP" and tab.texts(css(".clue p")) == ["A sour yellow fruit"]
+  expect tab.texts(css(".grown b")).join("") == "WORMAPPALGROW" and tab.count(css(".rosette")) == 0
+
+  tab.click("Seed album")
+  newer = tab.texts(css("figcaption"))
+  tab.click("Older")
+  expect (newer + tab.texts(css("figcaption"))).reversed().join(" ")
+    == "PEAS POPPY BASIL PEAR WORM APPAL GROW WEED SEW HEDGE HEAD PETAL"
+}
+
+test "tabs in one lane share its drum and clues, and a tab that's elsewhere keeps its own" {
+  set_time_limit(60s)
+  (first, second) = (open_game("/?lane=gentle-1"), open_game("/?lane=gentle-1"))
+  elsewhere = open_game("/?lane=gentle-2")
+  type_letters(first, "WEL")
+  type_letters(elsewhere, "SNONRA")
+  type_letters(second, "___DGE")
+  second.click("Clue for poster 1")
+  expect drum_letters(first) == "WELDGE" and first.count(css(".clue p")) == 1
+  for tab in [first, elsewhere] { tab.click("Pull the whistle") }
+  wait(10s)
+  for tab in [second, elsewhere] { tab.reload() }
+  expect nameplate(second) == "Gentle Lane 1" and second.texts(css(".rosette text")) == ["2nd"]
+  expect drum_letters(elsewhere) == "SNONRA" and elsewhere.texts(css(".rosette text")) == ["1st"]
+}
