@@ -1,13 +1,20 @@
-// The street's nameplate, which opens a list of the whole town.
+// The street's nameplate, which opens a list of the whole town, and of the lanes beyond it.
 import icons { Icon }
 import widgets/dialog
 import ./game
+import ./lane_list { LaneList }
+import ./place { Place }
 import ./rosette { Rosette }
 import ./street { Street }
 import ./town
 
 pub view Directory() {
   var is_open = false
+
+  fn choose(place: Place) {
+    game.go_to(place)
+    @is_open = false
+  }
 
   <button class="plain nameplate" id="directory" aria-haspopup="dialog" on.click={@is_open = true}>
     <b>{game.street.name}</b>
@@ -27,10 +34,7 @@ pub view Directory() {
             class="plain nameplate"
             id="street-{number}"
             aria-current={game.place == :town(number)}
-            on.click={
-              game.go_to(:town(number))
-              @is_open = false
-            }
+            on.click={choose(:town(number))}
           >
             <span><b>{street.name}</b><small>{describe(street)}</small></span>
             <span class="pin">
@@ -42,6 +46,7 @@ pub view Directory() {
       <p class="terms">
         "Win a street with no clues for first prize, or with one or two for second."
       </p>
+      <LaneList on.choose={choose(:country(value))}/>
     </dialog.Dialog>
   }
 }

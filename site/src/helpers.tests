@@ -45,6 +45,19 @@ pub fn visit_street(tab: BrowserTab, number: Int) {
   tab.click(css("#street-{number - 1}"))
 }
 
+// This asks the town's list for a lane by its number, as in ("Stiff", 42).
+pub fn visit_lane(tab: BrowserTab, grade: Str, number: Int) {
+  tab.click(css("#directory"))
+  tab.type("{grade} lane number", "{number}")
+  tab.press("enter")
+}
+
+// A save in which the streets and lanes with these names have been won.
+pub fn save_with_wins(names: [Text]) -> Text {
+  visits = names.map(name => "\"{name}\":" + `{"prize":"first"}`)
+  `{"visits":{` + visits.join(",") + `}}`
+}
+
 pub fn nameplate(tab: BrowserTab) -> Text { tab.texts(css("#directory b")).join("") }
 
 // How far across the window an element's middle is.

@@ -1,0 +1,56 @@
+// Which lanes a player has won, has begun, and might try next.
+import ./drum { Letter }
+import ./lane { Grade, Lane, LaneNumber, last_number }
+import ./progress { Progress }
+
+fn is_won(progress: Progress, grade: Grade, number: LaneNumber) -> Bool {
+  progress.is_won(Lane { grade, number }.name())
+}
+
+pub fn won_count(progress: Progress, grade: Grade) -> Int {
+  var count = 0
+  for number in 1..=last_number {
+    if is_won(progress, grade, number) { count += 1 }
+  }
+
+  count
+}
+
+pub fn lowest_to_win(progress: Progress, grade: Grade) -> Lane? {
+  claim match result {
+    some(lane) => lane.grade == grade and not progress.is_won(lane.name())
+      and every number in 1..lane.number { is_won(progress, grade, number) }
+    none => every number in 1..=999 { is_won(progress, grade, number) }
+  }
+
+  for number in 1..=last_number {
+    if not is_won(progress, grade, number) { return Lane { grade, number } }
+  }
+
+  none
+}
+
+// A drum that has been cleared is saved as blanks, which don't count as letters.
+fn is_unfinished(progress: Progress, lane: Lane) -> Bool {
+  visit = progress.visit(lane.name())
+  has_letter = visit.letters.bytes.any(byte => Letter.of(byte) is not none)
+  visit.prize is none and (has_letter or not visit.clues.is_empty())
+}
+
+pub fn unfinished(progress: Progress, grade: Grade) -> List<Lane> {
+  // These are just the grade's lanes that aren't won and have a letter or a clue, lowest first.
+  claim every lane: Lane {
+    visit = progress.visit(lane.name())
+    result.has(lane) == (lane.grade == grade and not progress.is_won(lane.name())
+      and (visit.clues.size > 0 or any byte in visit.letters.bytes { 'A' <= byte <= 'Z' }))
+  }
+  claim every i in 1..result.size { result[i - 1].number < result[i].number }
+
+  var lanes = List<Lane>()
+  for number in 1..=last_number {
+    lane = Lane { grade, number }
+    if is_unfinished(progress, lane) { lanes.push(lane) }
+  }
+
+  lanes
+}
