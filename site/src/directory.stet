@@ -8,14 +8,20 @@ import ./rosette { Rosette }
 import ./street { Street }
 import ./town
 
+var is_open = false
+
+pub fn show_lanes() {
+  @is_open = true
+  Window.focus("lanes-heading")
+  Window.scroll_to("lanes")
+}
+
+fn choose(place: Place) {
+  game.go_to(place)
+  @is_open = false
+}
+
 pub view Directory() {
-  var is_open = false
-
-  fn choose(place: Place) {
-    game.go_to(place)
-    @is_open = false
-  }
-
   <button class="plain nameplate" id="directory" aria-haspopup="dialog" on.click={@is_open = true}>
     <b>{game.street.name}</b>
     if game.place is :town(number) { <small>"{number + 1} of {town.streets.size}"</small> }

@@ -5,6 +5,7 @@ import ./attempt { Adjustment, Attempt }
 import ./drum { spell }
 import ./harvest { harvest }
 import ./lane { Lane }
+import ./lane_progress { next_to_win }
 import ./place { Place }
 import ./progress { Progress }
 import ./sound { Sound }
@@ -100,8 +101,16 @@ task arrive {
 
 fn linked_lane() -> Lane? { Lane.from_slug(try router.query("lane")) }
 
+// Where to go on to, which is never from the town to a lane or from one grade to another.
+pub fn next_place() -> Place? {
+  match @place {
+    :town(number) => :town(try next_street(number))
+    :country(lane) => :country(try next_to_win(@progress, lane))
+  }
+}
+
 // The next street that's still to be won, going round to the start of the town if need be.
-pub fn next_street(from: Int) -> Int? {
+fn next_street(from: Int) -> Int? {
   for ahead in 1..town.streets.size {
     number = (from + ahead) % town.streets.size
     if not @progress.is_won(town.streets[number].name) { return number }

@@ -1,5 +1,5 @@
 #lanes { margin-top: 1.25rem; padding-top: 0.75rem; border-top: 4px double var(--green) }
-h3 { margin: 0 0 0.6rem; font-size: 1.5rem; font-style: italic }
+h3 { margin: 0 0 0.6rem; outline: none; font-size: 1.5rem; font-style: italic }
 h4 { margin: 1rem 0 0.5rem; font-size: 1.1rem }
 small { color: var(--red); font-size: 0.85rem; font-weight: normal }
 

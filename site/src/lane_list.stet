@@ -7,7 +7,7 @@ pub view LaneList(on.choose: Lane) {
   live begun = Grade.all.flat_map(grade => unfinished(game.progress, grade))
 
   <section id="lanes" aria-labelledby="lanes-heading">
-    <h3 id="lanes-heading">"Country lanes"</h3>
+    <h3 id="lanes-heading" tabindex="-1">"Country lanes"</h3>
     <div class="grades">
       for grade in Grade.all { <Signpost grade={grade} on.choose={on.choose(value)}/> }
     </div>
@@ -25,9 +25,12 @@ view Signpost(grade: Grade, on.choose: Lane) {
   var is_refused = false
 
   fn ask() {
-    number = number_in(@typed)
-    @is_refused = number is none
-    on.choose(Lane { grade, number: number else return })
+    if number_in(@typed) is some(number) {
+      on.choose(Lane { grade, number })
+    } else {
+      @is_refused = true
+      Window.scroll_into_view("lanes-{grade.name}")
+    }
   }
 
   <div class="grade" id="lanes-{grade.name}">

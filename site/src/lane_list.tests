@@ -69,6 +69,15 @@ test "anything but a lane's number gets a sentence, and reaches neither the drum
   expect tab.is_visible("Pull the whistle") and tab.stored(:local, "progress") == before
 }
 
+test "on a phone, the sentence is brought into view under the last field" {
+  tab = open_game()
+  tab.set_reduced_motion(true)
+  tab.resize(360, 640)
+  visit_lane(tab, "Stiff", 1000)
+  (sentence, list) = (tab.bounding_box(role(:alert)), tab.bounding_box(css("dialog")))
+  expect sentence.y + sentence.height <= list.y + list.height - 5.0
+}
+
 test "the Enter that opens a lane doesn't start a drive, and the next letter goes in its drum" {
   tab = open_game()
   visit_lane(tab, "Middling", 42)

@@ -18,7 +18,8 @@ pub fn won_count(progress: Progress, grade: Grade) -> Int {
 
 pub fn lowest_to_win(progress: Progress, grade: Grade) -> Lane? {
   claim match result {
-    some(lane) => lane.grade == grade and not progress.is_won(lane.name())
+    some(lane) => lane.grade == grade
+      and not progress.is_won(lane.name())
       and every number in 1..lane.number { is_won(progress, grade, number) }
     none => every number in 1..=999 { is_won(progress, grade, number) }
   }
@@ -28,6 +29,30 @@ pub fn lowest_to_win(progress: Progress, grade: Grade) -> Lane? {
   }
 
   none
+}
+
+// The next lane of the same grade that's still to be won, going round from the last to the first.
+pub fn next_to_win(progress: Progress, here: Lane) -> Lane? {
+  claim match result {
+    some(lane) => lane.grade == here.grade
+      and not progress.is_won(lane.name())
+      and every number in 1..=999 {
+        is_passed = if lane.number > here.number {
+          here.number < number < lane.number
+        } else {
+          number > here.number or number < lane.number
+        }
+
+        if is_passed { is_won(progress, here.grade, number) }
+      }
+    none => every number in 1..=999 { is_won(progress, here.grade, number) }
+  }
+
+  for number in here.number + 1..=last_number {
+    if not is_won(progress, here.grade, number) { return Lane { grade: here.grade, number } }
+  }
+
+  lowest_to_win(progress, here.grade)
 }
 
 // A drum that has been cleared is saved as blanks, which don't count as letters.
@@ -41,9 +66,12 @@ pub fn unfinished(progress: Progress, grade: Grade) -> List<Lane> {
   // These are just the grade's lanes that aren't won and have a letter or a clue, lowest first.
   claim every lane: Lane {
     visit = progress.visit(lane.name())
-    result.has(lane) == (lane.grade == grade and not progress.is_won(lane.name())
-      and (visit.clues.size > 0 or any byte in visit.letters.bytes { 'A' <= byte <= 'Z' }))
+    result.has(lane)
+      == (lane.grade == grade
+        and not progress.is_won(lane.name())
+        and (visit.clues.size > 0 or any byte in visit.letters.bytes { 'A' <= byte <= 'Z' }))
   }
+
   claim every i in 1..result.size { result[i - 1].number < result[i].number }
 
   var lanes = List<Lane>()

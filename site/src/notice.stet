@@ -1,19 +1,33 @@
 // A line that says how things stand, and what to do next.
+import ./directory
 import ./game
 
 pub view Notice() {
   <div class="notice">
     <p role="status">{message()}</p>
-    if game.is_in_bloom and game.place is :town(here) and game.next_street(here) is some(number) {
-      <button class="primary" on.click={game.go_to(:town(number))}>"Next street"</button>
-    }
+    if game.is_in_bloom { <WayOn/> }
   </div>
+}
+
+view WayOn() {
+  live is_in_town = game.place is :town(_)
+
+  if game.next_place() is some(next) {
+    <button class="primary" on.click={game.go_to(next)}>
+      if @is_in_town { "Next street" } else { "Next lane" }
+    </button>
+  } else if @is_in_town {
+    <button class="primary" on.click={directory.show_lanes()}>"To the lanes"</button>
+  }
 }
 
 fn message() -> Text {
   if game.is_driving { return "Stand well back, please." }
-  if game.is_in_bloom and game.place is :town(here) and game.next_street(here) is none {
-    return "Best in show! The whole town is in bloom, and most streets have other words to grow."
+  if game.is_in_bloom and game.next_place() is none {
+    return match game.place {
+      :town(_) => "Best in show! The whole town is in bloom, and most streets have other words to grow."
+      :country(lane) => "{lane.name()} is in full bloom! There's no next lane, since you've won every {lane.grade.title} one."
+    }
   }
 
   if game.is_in_bloom { return "{game.street.name} is in full bloom!" }
