@@ -7,6 +7,11 @@
   text-align: center;
 }
 
+/* This leaves room for a tally of four figures beside the longest nameplate. */
+@media (width < 560px) {
+  button.tool { padding-inline: 0 }
+}
+
 .packets {
   display: grid;
   grid-template-columns: repeat(auto-fill, minmax(8.2rem, 1fr));

@@ -5,9 +5,9 @@ import ./plans { plans }
 
 with test_tabs
 
-const controls = ".word, .dial button, .keyboard button, .whistle"
+pub const controls = ".word, .dial button, .keyboard button, .whistle"
 
-fn open_phone(width: Int, height: Int, save: Str? = none) -> BrowserTab {
+pub fn open_phone(width: Int, height: Int, save: Str? = none) -> BrowserTab {
   tab = open_blank_tab()
   tab.add_touch_screen()
   tab.store(:local, "progress", save)
@@ -18,7 +18,7 @@ fn open_phone(width: Int, height: Int, save: Str? = none) -> BrowserTab {
   tab
 }
 
-fn expect_in_view(tab: BrowserTab, selectors: Str, width: Int, height: Int) {
+pub fn expect_in_view(tab: BrowserTab, selectors: Str, width: Int, height: Int) {
   for box in tab.bounding_boxes(css(selectors)) {
     expect 0.0 <= box.x and box.x + box.width <= F64(width)
 
@@ -43,7 +43,7 @@ test "at 390 by 800, The Grand Avenue is won by touch, and the page never scroll
   expect tab.texts(css(".rosette text")) == ["1st"]
 }
 
-fn expect_finger_sized(tab: BrowserTab) {
+pub fn expect_finger_sized(tab: BrowserTab) {
   for box in tab.bounding_boxes(css(".hole, {controls}")) {
     expect box.width >= 24.0 and box.height >= 24.0
   }

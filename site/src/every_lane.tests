@@ -1,0 +1,40 @@
+// Measures every one of the lanes. That takes too long for the gate, so slow/every_lane.sh runs it.
+import test_tabs { browser_only }
+import ./helpers { nameplate, visit_lane }
+import ./lane_phone { expect_fits_small_phone }
+import ./phone { controls, expect_finger_sized, expect_in_view, open_phone }
+
+with test_tabs
+
+// The message about a lost save stays up throughout, and takes its share of the screen.
+fn expect_lanes_fit(grade: Str) {
+  (large, small) = (open_phone(390, 800, save: "compost"), open_phone(360, 640, save: "compost"))
+  for number in 1..=999 {
+    for tab in [large, small] {
+      visit_lane(tab, grade, number)
+      expect nameplate(tab) == "{grade} Lane {number}"
+    }
+
+    expect_in_view(large, "main, #scene, {controls}", 390, 800)
+    expect_finger_sized(large)
+    expect_fits_small_phone(small)
+  }
+}
+
+test "every Gentle lane fits both phones" {
+  browser_only()
+  set_time_limit(60m)
+  expect_lanes_fit("Gentle")
+}
+
+test "every Middling lane fits both phones" {
+  browser_only()
+  set_time_limit(60m)
+  expect_lanes_fit("Middling")
+}
+
+test "every Stiff lane fits both phones" {
+  browser_only()
+  set_time_limit(60m)
+  expect_lanes_fit("Stiff")
+}

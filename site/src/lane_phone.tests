@@ -1,0 +1,99 @@
+// The lanes, on an upright phone.
+import test_tabs { BrowserTab, css, wait }
+import ./country
+import ./helpers { drive_with, nameplate, save_with_wins, visit_lane, visit_street }
+import ./lane { Grade, Lane }
+import ./phone { controls, expect_finger_sized, expect_in_view, open_phone }
+import ./plans { Plan }
+import ./town
+
+with test_tabs
+
+test "at 390 by 800, the longest Stiff lane is all in view, and each slot marks just its holes" {
+  set_time_limit(120s)
+  lengths = List.filled_by(
+    999,
+    i => country.street_of(Lane { grade: :stiff, number: i + 1 }).road.squares.size,
+  )
+  expect lengths.max() == 38 and lengths.find(38) == 83 - 1
+  plan = Plan { slots: 10, pieces: "012CH # B7NC0 # BL4C6 PA9D1 T34C6 # 89OU2 3I5S7" }
+
+  tab = open_phone(390, 800)
+  visit_lane(tab, "Stiff", 83)
+  expect tab.bounding_boxes(css(controls)).size == 7 + 11 + 27 + 1
+  for slot in reverse 0..10 {
+    tab.tap("Slot {slot + 1}")
+    expect_in_view(tab, "main, #scene, {controls}", 390, 800)
+    holes = plan.holes_of(slot)
+    expect tab.count(css("#scene .lit")) == holes.size and tab.count(css(".arrow")) == holes.size
+    expect tab.count(css(".sheet .lit")) == holes.size
+    for position in holes {
+      expect tab.count(css("#square-{position}.lit .hole, #hole-{position}.lit")) == 2
+    }
+  }
+}
+
+// These have each grade's widest words, the most letters, the fewest squares and the longest name.
+const hardest_to_fit: List<(Text, Int, Int)> = [
+  ("Gentle", 602, 6), ("Middling", 105, 8), ("Stiff", 250, 10), ("Stiff", 2, 10),
+  ("Gentle", 721, 6), ("Middling", 999, 8),
+]
+
+test "at 390 by 800, the lanes that are hardest to fit are all in view with the longest messages" {
+  set_time_limit(180s)
+  tab = open_phone(390, 800, save: "compost")
+  for (grade, number, slots) in hardest_to_fit {
+    visit_lane(tab, grade, number)
+    before = tab.bounding_boxes(css(controls))
+    for letters in ["W".repeat(slots - 1), "W".repeat(slots)] {
+      drive_with(tab, letters)
+      expect_in_view(tab, "main, #scene, {controls}", 390, 800)
+      expect_finger_sized(tab)
+      expect tab.bounding_boxes(css(controls)) == before
+    }
+  }
+
+  visit_lane(tab, "Stiff", 250)
+  drive_with(tab, "CHWERTIOUD")
+  expect tab.is_visible("Next lane")
+  expect_in_view(tab, "main, #scene, .notice button, {controls}", 390, 800)
+  tab.visit("/?lane=stiff-1000")
+  expect nameplate(tab) == "Stiff Lane 250" and tab.is_visible("There's no such lane.")
+  expect_in_view(tab, "main, #scene, .notice button, {controls}", 390, 800)
+}
+
+pub fn expect_fits_small_phone(tab: BrowserTab) {
+  tab.scroll_by(css(".notice"), 0.0, 1000.0)
+  expect_in_view(tab, controls, 360, 640)
+  expect_finger_sized(tab)
+  expect not tab.overflows_horizontally(css("html"))
+}
+
+test "at 360 by 640, those lanes' controls share a screen, and the whistle shows the drive" {
+  set_time_limit(120s)
+  tab = open_phone(360, 640)
+  for (grade, number, _) in hardest_to_fit {
+    visit_lane(tab, grade, number)
+    expect_fits_small_phone(tab)
+    tab.tap("Pull the whistle")
+    wait(1s)
+    expect_in_view(tab, "#scene, .drum", 360, 640)
+  }
+}
+
+// The lanes fill the album far faster than the town could, and its tally widens as they do.
+test "at 390 by 800, the longest names fit beside a large album's tally, even at Best in show" {
+  set_time_limit(120s)
+  album = List.filled(each(100, 8000), `"PEAS"`).join(",")
+  wins = save_with_wins(town.streets.map(street => copy street.name))
+  tab = open_phone(390, 800, save: `{"album":[` + album + "]," + wins[1..])
+  visit_street(tab, 12)
+  for letters in ["WWWWWWWWW", "FRENTHPOOS"] {
+    drive_with(tab, letters)
+    expect_in_view(tab, "main, #scene, {controls}", 390, 800)
+  }
+
+  expect tab.is_visible("To the lanes")
+  visit_lane(tab, "Middling", 999)
+  expect_in_view(tab, "main, #scene, {controls}", 390, 800)
+}
