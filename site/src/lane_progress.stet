@@ -8,6 +8,9 @@ fn is_won(progress: Progress, grade: Grade, number: LaneNumber) -> Bool {
 }
 
 pub fn won_count(progress: Progress, grade: Grade) -> Int {
+  claim result
+    == range_list(1, 1000).count(number => progress.is_won("{grade.title} Lane {number}"))
+
   var count = 0
   for number in 1..=last_number {
     if is_won(progress, grade, number) { count += 1 }
@@ -76,6 +79,11 @@ pub fn unfinished(progress: Progress, grade: Grade) -> List<Lane> {
 
   var lanes = List<Lane>()
   for number in 1..=last_number {
+    invariant every other: Lane {
+      lanes.has(other)
+        == (other.grade == grade and other.number < number and is_unfinished(progress, other))
+    }
+
     lane = Lane { grade, number }
     if is_unfinished(progress, lane) { lanes.push(lane) }
   }
