@@ -119,3 +119,19 @@ test "a lane that's left in the middle of a drive isn't won, and nor is the next
   expect tab.count(css(".inked, .rosette")) == 0 and drum_letters(tab) == "______"
   expect unfinished_lanes(tab) == ["Gentle Lane 1"]
 }
+
+test "with every lane begun and no network, the list offers them all, and the last can be won" {
+  set_time_limit(180s)
+  names = ["Gentle", "Middling", "Stiff"].flat_map(
+    grade => List.filled_by(999, i => "{grade} Lane {i + 1}")
+  )
+  visits = names.reversed().map(name => "\"{name}\":" + `{"letters":"_A________","clues":[0]}`)
+  tab = open_saved_game(`{"visits":{` + visits.join(",") + `}}`)
+  tab.set_network(:offline, optional: true)
+  expect unfinished_lanes(tab) == names
+  visit_lane(tab, "Stiff", 999)
+  drive_with(tab, "DRHAKECROA")
+  expect tab.texts(css(".rosette text")) == ["2nd"]
+  tab.click("Next lane")
+  expect nameplate(tab) == "Stiff Lane 1" and drum_letters(tab) == "_A________"
+}
