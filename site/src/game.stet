@@ -26,7 +26,12 @@ live muting = storage.slot("muted", false)
 pub live is_muted = @muting.value
 
 // The address is only read as the page opens. From then on it follows the player.
-pub var place: Place = if linked_lane() is some(lane) { :country(lane) } else { Place.named(@progress.street) }
+pub var place: Place = if linked_lane() is some(lane) {
+  :country(lane)
+} else {
+  Place.named(@progress.street)
+}
+
 pub var has_bad_link = router.query("lane") is not none and linked_lane() is none
 pub var attempt = resume(@place)
 

@@ -25,8 +25,10 @@ fn message() -> Text {
   if game.is_driving { return "Stand well back, please." }
   if game.is_in_bloom and game.next_place() is none {
     return match game.place {
-      :town(_) => "Best in show! The whole town is in bloom, and most streets have other words to grow."
-      :country(lane) => "{lane.name()} is in full bloom! There's no next lane, since you've won every {lane.grade.title} one."
+      :town(_) =>
+        "Best in show! The whole town is in bloom, and most streets have other words to grow."
+      :country(lane) => "{lane.name()} is in full bloom! "
+        + "There's no next lane, since you've won every {lane.grade.title} one."
     }
   }
 
