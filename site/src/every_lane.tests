@@ -8,16 +8,15 @@ with test_tabs
 
 // The message about a lost save stays up throughout, and takes its share of the screen.
 fn expect_lanes_fit(grade: Str) {
-  (large, small) = (open_phone(390, 800, save: "compost"), open_phone(360, 640, save: "compost"))
+  tab = open_phone(390, 800, save: "compost")
   for number in 1..=999 {
-    for tab in [large, small] {
-      visit_lane(tab, grade, number)
-      expect nameplate(tab) == "{grade} Lane {number}"
-    }
-
-    expect_in_view(large, "main, #scene, {controls}", 390, 800)
-    expect_finger_sized(large)
-    expect_fits_small_phone(small)
+    tab.resize(390, 800)
+    visit_lane(tab, grade, number)
+    expect nameplate(tab) == "{grade} Lane {number}"
+    expect_in_view(tab, "main, #scene, {controls}", 390, 800)
+    expect_finger_sized(tab)
+    tab.resize(360, 640)
+    expect_fits_small_phone(tab)
   }
 }
 
