@@ -1,6 +1,6 @@
 # The Letters Come Round Again
 
-A word puzzle with a steamroller. Posters for the flower show lie end to end along a street, and each has a word with holes in it. Set one ring of letters on the drum, pull the whistle, and see whether a single drive finishes them all. Real words sprout paper plants, and nonsense comes up as labelled weeds. There are twelve streets, in which the drum grows from six letters to ten and drain covers begin to appear.
+A word puzzle with a steamroller. Posters for the flower show lie end to end along a street, and each has a word with holes in it. Set one ring of letters on the drum, pull the whistle, and see whether a single drive finishes them all. Real words sprout paper plants, and nonsense comes up as labelled weeds. There are twelve streets, in which the drum grows from six letters to ten and drain covers begin to appear, and 2,997 country lanes beyond them.
 
 It's a web page of HTML and SVG, written in Stet. Stet's pages are experimental, and this one has only been tried in Chromium.
 
@@ -8,6 +8,7 @@ It's a web page of HTML and SVG, written in Stet. Stet's pages are experimental,
     stet test              # needs Node 22.15 or later, and Chromium
     stet test --scripts    # also reads the lit holes' pixels
     stet prove
+    slow/every_lane.sh     # measures every lane on both phones, in about 13 minutes
 
 ## How to play
 
@@ -16,7 +17,7 @@ It's a web page of HTML and SVG, written in Stet. Stet's pages are experimental,
 - Pull the whistle, or press Enter. Pull it again for full steam. The notice then names each weed that has all its letters, in street order, and asks for a full drum if a slot is empty.
 - On an upright phone the drum is a strip of slots, and Clear is beside the whistle. With no clues open, a whole street fits 390 by 800, and all but its picture fits 360 by 640. The whistle brings the picture into view. Slots, holes and keys take a touch over at least 24 pixels each way, which for a hole in the picture is a little more than its outline.
 - Where a wide window needs two rows for the words, they're shared evenly.
-- A poster's clue points to one solution, and every street has at least one other. Winning with no clues earns first prize, with one or two second, and with more third. The first win settles it.
+- A poster's clue points to one solution, and every street in the town has at least one other. Winning with no clues earns first prize, with one or two second, and with more third. The first win settles it.
 - The street's nameplate lists the town, and no street is locked. Every real word goes in the seed album as its plant comes up, and a street is won as soon as it has all its plants. All of this is kept in the browser, whose tabs share each street's drum.
 - If the saved progress can't be read, even for one bad field, the game starts afresh and says so above the picture, until the player dismisses that or leaves the page. The next save keeps the old text under "progress.unread". Until then, each visit shows the message again. A page that's already open keeps the progress that it has, so it shows no message.
 - Progress may not outlast a browser's crash, which can lose the last minute of saves. If two tabs save in the same instant, one of those saves may be lost.
@@ -50,7 +51,7 @@ Beyond the town are three grades of lane, each numbered from 1 to 999. None is l
 - A grade and number always give the same posters, drain covers and answer, for everyone, whatever they've played and whatever words the game learns later.
 - A save from before the lanes keeps all its letters, clues, rosettes and packets, and playing one street or lane never changes another.
 
-**Proved,** for any street, any drum that fits it, and any saved progress:
+**Proved,** for any street, any drum that fits it, and any saved progress. A lane is a street as far as these go:
 
 - Letters land exactly where the turning drum puts them. It turns a notch for each letter, hole and drain cover, a hole gets the slot that's then underneath, and a printed letter never changes. A drain cover takes no ink, so it skips a slot. (road.stet)
 - The posters lie end to end, in order, with only drain covers between them. Every hole and printed letter is on exactly one poster, and no drain cover is on any. (street.stet)
@@ -66,10 +67,14 @@ Beyond the town are three grades of lane, each numbered from 1 to 999. None is l
 - Recording a street's first drive in bloom gives it first prize with no clues, second with one or two, and third with more. A drive that isn't in bloom gives none, and asking for a clue again doesn't count it again. (progress.stet)
 - Recording a drive, a clue or the drum's letters leaves every other street as it was. Nothing that's recorded takes away or swaps a rosette. (progress.stet)
 - Recording a drive adds to the album each of its real words that isn't there yet, once, and never a weed. Nothing that's recorded loses or moves a packet. (progress.stet)
+- A grade's count of wins is the number of its lanes that have a rosette. The lane that's picked for the list is the lowest that isn't won, and the one for "Next lane" is the next such lane of the grade, going round. There's none just when all 999 are won. (lane_progress.stet)
+- The lanes that are picked as a grade's unfinished ones are exactly those that aren't won and have a letter or a clue, lowest first. The order of the grades is only tested. (lane_progress.stet)
 
 **Where the proofs stop.** Most of them are about calls that return, and don't rule out a panic. These jobs lie on either side of them, and are only tested:
 
-- Turning the words and clues in town.stet into those particular squares and posters.
+- Turning the words and clues in town.stet, lanes/ and stock.txt into those particular squares and posters.
+- Giving each street and lane a name of its own, which its progress is saved under. All the names are tried. (lane.tests)
+- Reading a lane's address or number, and keeping the address in step.
 - Reading the word list, and looking a word up in it.
 - Passing clicks and keys to the rules, moving the cursor, and choosing which letter to erase.
 - Running a drive to its end, and harvesting whenever something comes up. Every page test checks, after each event, that the plants on show have their packets and their rosette. (game.stet)
@@ -78,31 +83,39 @@ Beyond the town are three grades of lane, each numbered from 1 to 999. None is l
 
 **Checked on every build:** each street in town.stet is solved by the answer that's written beside it, or the build stops. That those are everyday words is a judgement, and town.tests spells them all out.
 
+**Tested in all 2,997 lanes:** each is won by the words that its clues point to, and keeps each rule of a fair puzzle above, with its winning drums counted by the test's own solver. A digest of each grade fails if any lane's posters, drain covers or answer change. (country.tests) The stock is tested for its size, for plurals, and for clues that are shared or contain their word. (stock.tests) That its words suit a ten-year-old, and that each clue points to its word, are judgements.
+
 **Only tested:** what the page draws and how it responds.
 
 - In all twelve streets, the tests read back every slot's lit holes and arrows, the pencilled letters, and where the posters and drain covers are drawn. They're compared with the streets as they're written out in plans.tests, where a new street needs a line. (scene.tests)
 - In the last street, screenshots of a wide window and of a phone are compared in grey, before and after a drive. Each hole that's in view must change its fill and gain a mark just when it's lit, on the sheet and in the picture. Stet's tests can't read a screenshot, so site/read_screenshots.mjs does that for them. (marks.tests, run by test/marks.sh)
 - All twelve streets are measured at 390 by 800 and 360 by 640, and their rows of words are counted in three wide windows. That's with the fonts of the machine that runs the tests. (phone.tests, sheet.tests)
+- Seven lanes, among them the longest and the widest, are measured on both phones, with the longest messages. (lane_phone.tests) slow/every_lane.sh measures them all, and the gate doesn't run it.
+- The lanes' list, addresses, "Next lane" and "Best in show" are read back, as are a save from before the lanes, three tabs at once, and a list of 2,997 unfinished lanes with no network. (place.tests, lane_list.tests, lane_progress.tests) No test times a lane's opening. By hand, on a busy machine, the page loaded one in under 0.7 seconds and moved to another in under 0.2, even with every lane played, which is a save of 470 KB.
 - The turning of the steamroller's drum and of the dial is measured on the screen at every square of five streets, which have drums of each size and up to three drain covers. (roller.tests)
 - The whole town is won twice, first with its own answers, and then with a different drum in every street. (directory.tests)
 - Other tests cover typing, clues, rosettes, the album, the weeds that the notice names, reloading, damaged saves, the focus, two tabs at once, a street that scrolls and a phone's screen either way round. Each slot's colour in style.css is tested for a contrast of 4.5:1 on white. The sounds are run, but nobody has listened to them.
 
 The word list, site/src/words.txt, has about 8,000 words of three to five letters, with plurals and both British and American spellings. It was written for this game and not taken from a dictionary, so it will lack some rarer words. To add one, put it anywhere in the file in capitals.
 
+The lanes are in site/src/lanes, a line each, and ship with the page. **Never edit, reorder or remake them,** since saves and links depend on them. tools/lane_maker found them, and is kept for the record and for any new grade. None had more than 12 winning drums, which leaves the word list room to grow before country.tests finds one with over 20. The stock, site/src/stock.txt, has 676 words. A clue can be reworded, but a word that a lane uses has to stay.
+
 ## The code, in site/src
 
 | Files | What they have |
 |-|-|
-| drum, road, street, cursor, attempt, progress, harvest, words | The rules, with no vars or views |
-| town, botany, layout | The streets, what each word grows into, and the picture's measurements |
+| drum, road, street, cursor, attempt, progress, harvest, words, lane, place, lane_progress | The rules, with no vars or views |
+| town, country, stock, botany, layout | The streets, the lanes and their words, what each word grows into, and the picture's measurements |
 | game, sound | The state, the drive and its noises |
 | scene, scenery, poster, roller, plant, weed, rosette | The picture |
-| app, dial, sheet, keyboard, whistle, notice, directory, album | The page and its controls |
+| app, dial, sheet, keyboard, whistle, notice, directory, lane_list, album | The page and its controls |
 
 The page uses Stet's look, icons and dialog. It leaves out these parts:
 
 - shortcuts, since nearly every key types a letter and there are no commands to list.
 - tabs and menus, since the town's twelve nameplates and rosettes need a dialog's room.
-- toasts, since a drive's result should stay until the letters change. The message about a lost save could be a lasting toast, but on a phone that would cover the keys, the holes or the town's list.
+- toasts, since a drive's result should stay until the letters change. The messages about a lost save and a lane that doesn't exist could be lasting toasts, but on a phone those would cover the keys, the holes or the town's list.
 - tooltips, since a finger can't hover. The cost of a clue is a plain `title`, and is also written in the town's list.
+- combobox, since a lane's number is typed whole, and anything else has to get a sentence.
+- extra/data_table, since the unfinished lanes are a plain row of buttons in a fixed order.
 - extra/sortable, since letters are typed into fixed slots and never reordered.
