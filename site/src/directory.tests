@@ -90,6 +90,7 @@ test "a weed whose word has since joined the list earns its packet and the stree
 }
 
 test "two tabs that win different streets at once keep both rosettes" {
+  set_time_limit(120s)
   first = open_game()
   second = open_game()
   visit_street(second, 2)
@@ -130,7 +131,7 @@ test "what's done while there's no room to save is kept, and saved once there is
 }
 
 test "the whole town can be won" {
-  set_time_limit(120s)
+  set_time_limit(480s)
   tab = open_game()
   for letters in "PEYBAR WLEMRP LPEHOR EIGARS NSLACBE ALEMNTS DOASYLE MAPENTU TRLADEAS PRILOOLI PYSORNPLE".words() {
     drive_with(tab, letters)

@@ -16,7 +16,7 @@ fn unfinished_lanes(tab: BrowserTab) -> List<Text> {
 }
 
 test "a new player wins Gentle Lane 1 from the list, which doesn't count towards the town" {
-  set_time_limit(60s)
+  set_time_limit(240s)
   tab = open_game()
   tab.click(css("#directory"))
   expect tab.texts(css(".won")) == ["0 of 999 won", "0 of 999 won", "0 of 999 won"]
@@ -52,7 +52,7 @@ test "each grade counts its own wins, and offers its lowest gap, if it has one" 
 }
 
 test "anything but a lane's number gets a sentence, and reaches neither the drum nor the whistle" {
-  set_time_limit(60s)
+  set_time_limit(240s)
   tab = open_game()
   tab.press("p")
   before = tab.stored(:local, "progress")

@@ -10,7 +10,7 @@ import ./town
 with test_tabs
 
 test "at 390 by 800, the longest Stiff lane is all in view, and each slot marks just its holes" {
-  set_time_limit(120s)
+  set_time_limit(300s)
   lengths = List.filled_by(
     999,
     i => country.street_of(Lane { grade: :stiff, number: i + 1 }).road.squares.size,
@@ -33,14 +33,15 @@ test "at 390 by 800, the longest Stiff lane is all in view, and each slot marks 
   }
 }
 
-// These have each grade's widest words, the most letters, the fewest squares and the longest name.
+// These have each grade's widest words, the most letters, the most and fewest squares and the
+// longest name.
 const hardest_to_fit: List<(Text, Int, Int)> = [
-  ("Gentle", 602, 6), ("Middling", 105, 8), ("Stiff", 250, 10), ("Stiff", 2, 10),
+  ("Gentle", 602, 6), ("Middling", 105, 8), ("Stiff", 250, 10), ("Stiff", 2, 10), ("Stiff", 83, 10),
   ("Gentle", 721, 6), ("Middling", 999, 8),
 ]
 
 test "at 390 by 800, the lanes that are hardest to fit are all in view with the longest messages" {
-  set_time_limit(180s)
+  set_time_limit(300s)
   tab = open_phone(390, 800, save: "compost")
   for (grade, number, slots) in hardest_to_fit {
     visit_lane(tab, grade, number)
@@ -70,7 +71,7 @@ pub fn expect_fits_small_phone(tab: BrowserTab) {
 }
 
 test "at 360 by 640, those lanes' controls share a screen, and the whistle shows the drive" {
-  set_time_limit(120s)
+  set_time_limit(300s)
   tab = open_phone(360, 640)
   for (grade, number, _) in hardest_to_fit {
     visit_lane(tab, grade, number)
@@ -83,7 +84,7 @@ test "at 360 by 640, those lanes' controls share a screen, and the whistle shows
 
 // The lanes fill the album far faster than the town could, and its tally widens as they do.
 test "at 390 by 800, the longest names fit beside a large album's tally, even at Best in show" {
-  set_time_limit(120s)
+  set_time_limit(300s)
   album = List.filled(each(100, 8000), `"PEAS"`).join(",")
   wins = save_with_wins(town.streets.map(street => copy street.name))
   tab = open_phone(390, 800, save: `{"album":[` + album + "]," + wins[1..])

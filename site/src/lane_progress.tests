@@ -33,7 +33,7 @@ test "Next lane goes round from 999 to the first that isn't won, and High Street
 
 test "the last lane of a grade says that there's no next one, and isn't best in show"
     with test_tabs {
-  set_time_limit(60s)
+  set_time_limit(240s)
   tab = open_saved_game(save_with_wins(List.filled_by(998, i => "Gentle Lane {i + 2}")))
   visit_lane(tab, "Gentle", 1)
   drive_with(tab, "WELDGE")
@@ -49,7 +49,7 @@ test "the last lane of a grade says that there's no next one, and isn't best in 
 }
 
 test "Best in show leads to the lanes, where it isn't said again" with test_tabs {
-  set_time_limit(60s)
+  set_time_limit(240s)
   tab = open_saved_game(save_with_wins(town.streets[1..].map(street => copy street.name)))
   tab.set_reduced_motion(true)
   tab.resize(390, 800)

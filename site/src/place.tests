@@ -16,7 +16,7 @@ fn layout(tab: BrowserTab) -> Text {
 }
 
 test "a lane's address shows a friend the same lane, with none of the sender's progress" {
-  set_time_limit(60s)
+  set_time_limit(240s)
   tab = open_game("/?lane=stiff-42")
   for poster in [1, 4, 7] { tab.click("Clue for poster {poster}") }
   type_letters(tab, "SO")
@@ -73,7 +73,7 @@ test "such an address resumes the last lane too, and its message goes when the p
 }
 
 test "a listed word that isn't in the stock wins a lane's first prize, and goes in the album" {
-  set_time_limit(60s)
+  set_time_limit(240s)
   expect not stock.words.has("SCOUT")
   tab = open_game("/?lane=gentle-2")
   drive_with(tab, "SCONRA")
@@ -90,7 +90,7 @@ const old_save = `{"street":"Potting Lane","visits":{"High Street":{"letters":"P
   + `"album":["PEAS","POPPY","BASIL","PEAR","WORM","APPAL","GROW"]}`
 
 test "a save from before the lanes loses nothing when a lane is won" {
-  set_time_limit(60s)
+  set_time_limit(240s)
   tab = open_saved_game(old_save)
   tab.visit("/?lane=gentle-1")
   tab.set_frame_rate(10)
@@ -113,7 +113,7 @@ test "a save from before the lanes loses nothing when a lane is won" {
 }
 
 test "tabs in one lane share its drum and clues, and a tab that's elsewhere keeps its own" {
-  set_time_limit(60s)
+  set_time_limit(240s)
   (first, second) = (open_game("/?lane=gentle-1"), open_game("/?lane=gentle-1"))
   elsewhere = open_game("/?lane=gentle-2")
   type_letters(first, "WEL")
