@@ -10,15 +10,19 @@ It's a web page of HTML and SVG, written in Stet. Stet's pages are experimental,
     stet prove
     slow/every_lane.sh     # measures every lane on both phones, in about 13 minutes
 
+**A question for the owner:** should a drum that prints a coarse word still win? 41 drums, in 30 lanes, could already win with one, such as BACOOO in Gentle Lane 58. A drum that could once win must always win, so these still earn their rosette, though the word is a weed and leaves no packet. No street in the town has such a drum. To refuse them, that rule would need an exception.
+
 ## How to play
 
 - Touch a slot on the drum, or any hole, to light up every hole that shares its letter. A lit hole is filled with its slot's colour and has a dark arrow over it, and in the picture it has a frame too. The kerbstones show which slot meets each square. A drain cover is a square that uses up one slot.
 - Type a letter, or use the keys on the screen. Left and Right move on, Backspace erases, and Clear empties the drum, with no undo.
 - Pull the whistle, or press Enter. Pull it again for full steam. The notice then names each weed that has all its letters, in street order, and asks for a full drum if a slot is empty.
+- Twelve words are coarse: BOOB, BOOBS, DAMN, DAMNS, FART, FARTS, MORON, PIMP, PIMPS, SEXY, SHAG and SHAGS. A poster whose whole word is one of them comes up as a labelled weed, and leaves no packet, though a packet from an older save stays. The notice doesn't name it. Once the drive is over, and for as long as such a weed is up, the notice says "Mind your language, please." once, after "Weeds!" and any names.
+- A coarse word is still in the word list, so it doesn't stop a win if all the other words are listed too. The notice then goes on to say that the lane "is won all the same".
 - On an upright phone the drum is a strip of slots, and Clear is beside the whistle. With no clues open, a whole street fits 390 by 800, and all but its picture fits 360 by 640. The whistle brings the picture into view. Slots, holes and keys take a touch over at least 24 pixels each way, which for a hole in the picture is a little more than its outline.
 - Where a wide window needs two rows for the words, they're shared evenly.
 - A poster's clue points to one solution, and every street in the town has at least one other. Winning with no clues earns first prize, with one or two second, and with more third. The first win settles it.
-- The street's nameplate lists the town, and no street is locked. Every real word goes in the seed album as its plant comes up, and a street is won as soon as it has all its plants. All of this is kept in the browser, whose tabs share each street's drum.
+- The street's nameplate lists the town, and no street is locked. Every plant goes in the seed album as it comes up, and a street is won as soon as a listed word has come up on every poster. All of this is kept in the browser, whose tabs share each street's drum.
 - If the saved progress can't be read, even for one bad field, the game starts afresh and says so above the picture, until the player dismisses that or leaves the page. The next save keeps the old text under "progress.unread". Until then, each visit shows the message again. A page that's already open keeps the progress that it has, so it shows no message.
 - Progress may not outlast a browser's crash, which can lose the last minute of saves. If two tabs save in the same instant, one of those saves may be lost.
 
@@ -35,6 +39,7 @@ Beyond the town are three grades of lane, each numbered from 1 to 999. None is l
 - A lane's answer is made of different words from a stock of everyday ones, each with its own clue. No two lanes have the same set of words, and each grade's first 50 use at least 150. Any listed word still counts, and at most 20 drums win a lane.
 - Each poster has two or three holes and a printed letter, and shares a slot with another poster. A drain cover lies alone between two posters. Every slot reaches a hole, and at most two reach only one.
 - The town's list shows how many lanes of each grade are won, offers the lowest that isn't, and takes a number. That's digits only, though spaces round them and zeros before them are ignored. Anything else gets a sentence about 1 to 999.
+- While a lane is open, the list opens at the lanes' section, with the focus on its heading. In the town, it opens at the top.
 - The list also offers every unfinished lane, by grade and then number. That's one that isn't won, and has a letter set or a clue read.
 - "Next lane" opens the next of the same grade that isn't won, going round from 999 to 1, or the notice says that there's none. "Best in show" has a button for the lanes.
 - An open lane's address names it, as in `/?lane=stiff-42`, and carries nothing else. In the town the address is plain, and the plain address resumes the last street or lane. So does the address of a lane that doesn't exist, with a message that lasts until it's dismissed or the player moves on. Moving about adds nothing to the browser's history.
@@ -47,6 +52,8 @@ Beyond the town are three grades of lane, each numbered from 1 to 999. None is l
 - Touching a slot visibly marks every hole that it will reach, and no other, on any screen.
 - A save that could once be read keeps all its letters, clues, rosettes and packets.
 - A drum that could once win a street still wins it, so words are only ever added to the list.
+- The notice never repeats a coarse word.
+- Every word that isn't coarse comes up as a plant if it's listed, and as a weed if it isn't.
 - Every lane is won by the everyday words that its clues point to.
 - A grade and number always give the same posters, drain covers and answer, for everyone, whatever they've played and whatever words the game learns later.
 - A save from before the lanes keeps all its letters, clues, rosettes and packets, and playing one street or lane never changes another.
