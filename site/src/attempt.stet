@@ -189,8 +189,8 @@ pub fn Attempt.growth(self) -> List<Growth> {
   claim result.size == spelled.size
   claim every number, growth in result {
     match growth {
-      :plant(word) => word == spelled[number] and words.is_word(word)
-      :weed(word) => word == spelled[number] and not words.is_word(word)
+      :plant(word) => word == spelled[number] and words.is_word(word) and not words.is_coarse(word)
+      :weed(word) => word == spelled[number] and (not words.is_word(word) or words.is_coarse(word))
       :bare => @is_driving() or @printed.get(number) != spelled[number]
     }
   }
@@ -208,32 +208,42 @@ pub fn Attempt.growth(self) -> List<Growth> {
   for number, word in @street.words(@drum) {
     is_printed = @printed.get(number) == word and @has_reached(@street.posters[number].end - 1)
     growth.push(
-      if not is_printed { :bare } else if words.is_word(word) { :plant(word) } else { :weed(word) }
+      if not is_printed { :bare } else if words.grows(word) { :plant(word) } else { :weed(word) }
     )
   }
 
   growth
 }
 
-// The weeds that are up and have all their letters, in street order.
-pub fn Attempt.whole_weeds(self) -> List<Text> {
+// The weeds that are up, have all their letters and aren't coarse, in street order.
+pub fn Attempt.weeds_to_name(self) -> List<Text> {
   claim every word: Text {
-    result.has(word) == (@growth().has(:weed(word)) and not word.has('_'))
+    result.has(word)
+      == (@growth().has(:weed(word)) and not word.has('_') and not words.is_coarse(word))
   }
 
-  // Nobody is told that a real word isn't one.
-  claim every word in result { not words.is_word(word) }
+  // Nobody is told that a real word isn't one, or has a coarse one said back to them.
+  claim every word in result { not words.is_word(word) and not words.is_coarse(word) }
 
   var weeds = List<Text>()
   for growth in @growth() {
-    if growth is :weed(word) and not word.has(blank) { weeds.push(word) }
+    if growth is :weed(word) and not word.has(blank) and not words.is_coarse(word) {
+      weeds.push(word)
+    }
   }
 
   weeds
 }
 
+pub fn Attempt.has_coarse_weed(self) -> Bool {
+  claim result == any word: Text { words.is_coarse(word) and @growth().has(:weed(word)) }
+
+  @growth().any(growth => growth is :weed(word) and words.is_coarse(word))
+}
+
+// A coarse weed doesn't prevent this, since a drum that could once win a street must still win it.
 pub fn Attempt.is_in_bloom(self) -> Bool {
-  // No street is won with a weed in it, and no drive that printed only real words is turned down.
+  // No street is won with nonsense in it, and no drive that printed only real words is turned down.
   claim if result { @street.is_solved_by(@drum) }
   claim if not @is_driving() and @printed == @street.words(@drum) {
     result == @street.is_solved_by(@drum)
@@ -245,7 +255,7 @@ pub fn Attempt.is_in_bloom(self) -> Bool {
     every number, word in @street.words(@drum) { @printed.get(number) == word }
   }
 
-  not @is_driving() and @growth().all(growth => growth is :plant(_))
+  not @is_driving() and @growth().all(growth => growth is not :bare) and @street.is_solved_by(@drum)
 }
 
 fn Attempt.has_reached(self, position: Int) -> Bool {

@@ -2,7 +2,12 @@
 // given, and work out slots and solutions for themselves.
 import codec
 import sha256
+import ./attempt { Attempt }
 import ./drum { Drum }
+import ./harvest { harvest }
+import ./progress { Progress }
+import ./town
+import ./words
 
 const word_list: Str = embed "words.txt"
 
@@ -171,6 +176,29 @@ test "at least one drum wins each lane, and at most 20" {
     expect 1 <= drums.size <= 20
     expect drums.all(letters => street.is_solved_by(Drum.spelled(letters, letters.size)))
   }
+}
+
+// README.md gives these counts, which a new word in the list could raise.
+test "the 41 drums that could win with a coarse word still win, and it gets no packet" {
+  set_time_limit(180s)
+  patterns = words_by_pattern()
+  var winners = List<Text>()
+  for street in town.streets + Grade.all.flat_map(grade => all_lanes(grade)) {
+    for letters in winning_drums(street, patterns) {
+      printed = street.words(Drum.spelled(letters, letters.size))
+      if not printed.any(word => words.is_coarse(word)) { continue }
+      attempt = Attempt(street, letters, printed)
+      var progress = Progress()
+      harvest(edit progress, attempt)
+      expect attempt.is_in_bloom() and progress.visit(street.name).prize == :first
+      expect attempt.has_coarse_weed()
+      expect progress.album == printed.filter(word => not words.is_coarse(word))
+      winners.push(street.name)
+    }
+  }
+
+  expect winners.size == 41 and Set.of(winners).size == 30
+  expect not town.streets.any(street => winners.has(street.name))
 }
 
 // Players have saves and links that depend on these lanes. If this fails, put the lanes back.

@@ -86,7 +86,7 @@ tested claim every growth in @growth {
   if growth is :plant(word) { @progress.album.has(word) }
 }
 
-tested claim if @growth.all(growth => growth is :plant(_)) { @prize is not none }
+tested claim if @is_in_bloom or @growth.all(growth => growth is :plant(_)) { @prize is not none }
 
 task keep_growth {
   restart on @growth

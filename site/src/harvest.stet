@@ -1,6 +1,7 @@
 // What the player keeps of an attempt.
 import ./attempt { Attempt }
 import ./progress { Progress }
+import ./words
 
 // This goes by what has come up, so it doesn't matter how far the steamroller has got.
 pub fn harvest(edit progress: Progress, attempt: Attempt) {
@@ -16,9 +17,12 @@ pub fn harvest(edit progress: Progress, attempt: Attempt) {
     if progress.album.has(word) { (old progress).album.has(word) or shown.has(:plant(word)) }
   }
 
-  // The street is won just when every one of its posters has a plant, and no other street changes.
+  // The street is won just when every one of its posters has a plant, or a weed that's only a weed
+  // for being coarse. No other street changes.
   claim progress.is_won(name)
-    == (old progress.is_won(name) or every it in shown { it is :plant(_) })
+    == (old progress.is_won(name) or every it in shown {
+      it is :plant(_) or (it is :weed(word) and words.is_word(word) and words.is_coarse(word))
+    })
   claim every other: Text {
     other == name or progress.visit(other) == (old progress).visit(other)
   }

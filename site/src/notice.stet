@@ -27,12 +27,12 @@ fn message() -> Text {
     return match game.place {
       :town(_) =>
         "Best in show! The whole town is in bloom, and most streets have other words to grow."
-      :country(lane) => "{lane.name()} is in full bloom! "
-        + "There's no next lane, since you've won every {lane.grade.title} one."
+      :country(lane) =>
+        "{verdict()} There's no next lane, since you've won every {lane.grade.title} one."
     }
   }
 
-  if game.is_in_bloom { return "{game.street.name} is in full bloom!" }
+  if game.is_in_bloom { return verdict() }
 
   is_drum_full = game.attempt.drum.slots.all(letter => letter is not none)
   match (game.growth.any(growth => growth is :weed(_)), is_drum_full) {
@@ -43,9 +43,20 @@ fn message() -> Text {
   }
 }
 
+fn verdict() -> Text {
+  if game.attempt.has_coarse_weed() {
+    "{complaint()} {game.street.name} is won all the same."
+  } else {
+    "{game.street.name} is in full bloom!"
+  }
+}
+
 fn complaint() -> Text {
-  weeds = game.attempt.whole_weeds()
-  if weeds.is_empty() { "Weeds!" } else { "Weeds! The word list has no {weeds.join(" or ")}." }
+  var text = "Weeds!"
+  weeds = game.attempt.weeds_to_name()
+  if not weeds.is_empty() { text.add(" The word list has no {weeds.join(" or ")}.") }
+  if game.attempt.has_coarse_weed() { text.add(" Mind your language, please.") }
+  text
 }
 
 fn introduction() -> Text {

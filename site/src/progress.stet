@@ -61,10 +61,12 @@ spec fn keeps_packets(before: [Text], after: [Text]) -> Bool {
   every number, word in before { after.get(number) == word }
 }
 
-// Each new packet has a real word, which no earlier packet has.
+// Each new packet has a real word that isn't coarse, and that no earlier packet has.
 spec fn adds_only_new_plants(before: [Text], after: [Text]) -> Bool {
   every added in before.size..after.size {
-    words.is_word(after[added]) and every earlier in 0..added { after[earlier] != after[added] }
+    words.is_word(after[added])
+      and not words.is_coarse(after[added])
+      and every earlier in 0..added { after[earlier] != after[added] }
   }
 }
 
@@ -127,9 +129,10 @@ pub fn Progress.record_drive(edit self, street: Str, printed: [Text], is_in_bloo
   claim @visit(street) == Visit { ..before, printed, prize: @visit(street).prize }
   claim keeps_other_streets(old self, self, street)
 
-  // The album gains every real word, even from a street that isn't in bloom, and nothing else.
+  // The album gains every word that grows, even from a street that isn't in bloom, and nothing
+  // else.
   claim every word: Text {
-    @album.has(word) == ((old @album).has(word) or (printed.has(word) and words.is_word(word)))
+    @album.has(word) == ((old @album).has(word) or (printed.has(word) and words.grows(word)))
   }
 
   edit visit = @visits.get_or_insert(street, Visit {})
@@ -139,5 +142,5 @@ pub fn Progress.record_drive(edit self, street: Str, printed: [Text], is_in_bloo
 }
 
 pub fn Progress.keep_packet(edit self, word: Str) {
-  if words.is_word(word) and not @album.has(word) { @album.push(word) }
+  if words.grows(word) and not @album.has(word) { @album.push(word) }
 }

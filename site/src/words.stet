@@ -6,3 +6,18 @@ const known = Set.of(list.words().list())
 pub const count = known.size
 
 pub fn is_word(text: Str) -> Bool { known.has(text) }
+
+// These stay in the list, since some drums that win a lane print one.
+const coarse: List<Text> = [
+  "BOOB", "BOOBS", "DAMN", "DAMNS", "FART", "FARTS", "MORON", "PIMP", "PIMPS", "SEXY", "SHAG",
+  "SHAGS",
+]
+
+pub fn is_coarse(text: Str) -> Bool { coarse.has(text) }
+
+// Whether it comes up as a plant, and so leaves a packet.
+pub fn grows(text: Str) -> Bool {
+  claim result == (is_word(text) and not is_coarse(text))
+
+  is_word(text) and not is_coarse(text)
+}

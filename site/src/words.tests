@@ -43,6 +43,15 @@ test "nonsense, parts of words and words with blanks don't count" {
   expect not is_word(each("", "PQAS", "TULI", "PE_S", "PEAS PEAT"))
 }
 
+test "just the twelve coarse words are listed and don't grow" {
+  expect list.words().list().filter(word => not grows(word)).sorted().join(" ")
+    == "BOOB BOOBS DAMN DAMNS FART FARTS MORON PIMP PIMPS SEXY SHAG SHAGS"
+}
+
+test "only a whole word is coarse" {
+  expect not is_coarse(each("", "FAR", "FARTX", "XFART", "FART_", "MORO_", "DAMNA", "BOOBY", "SEX"))
+}
+
 // With the first test, this shows that no other text of that shape counts.
 test "of all the texts of three letters or blanks, only as many count as are listed" {
   characters = "ABCDEFGHIJKLMNOPQRSTUVWXYZ_"

@@ -1,0 +1,129 @@
+// Coarse words, as the page shows them.
+import test_tabs { BrowserTab, css, role }
+import ./helpers { drive_with, open_game, open_saved_game, visit_street }
+
+with test_tabs
+
+const mind = "Mind your language, please."
+const roll_again = "Change a letter and roll again."
+
+fn notice(tab: BrowserTab) -> Text { tab.texts(role(:status)).join("") }
+
+// A weed's label is its word and a four-letter ending, as in MORONwort.
+fn weeds(tab: BrowserTab) -> Text {
+  tab.texts(css(".weed .name")).map(name => "{name[..name.size - 4]}").join(" ")
+}
+
+fn expect_plants(tab: BrowserTab, words: [Text]) {
+  expect tab.texts(css(".grown b")).join("") == words.join("")
+  expect tab.count(css("#scene .plant")) == words.size
+}
+
+// The oldest comes first.
+fn packets(tab: BrowserTab) -> Text {
+  tab.click("Seed album")
+  words = tab.texts(css("figcaption"))
+  tab.press("escape")
+  words.reversed().join(" ")
+}
+
+test "MORON is an unnamed weed with no packet, even after a reload, and costs no prize" {
+  set_time_limit(120s)
+  tab = open_game()
+  visit_street(tab, 2)
+  drive_with(tab, "WMORRP")
+  for _ in 0..2 {
+    expect_plants(tab, ["GROW"])
+    expect weeds(tab) == "WORR APPMO MORON" and packets(tab) == "GROW"
+    expect notice(tab) == "Weeds! The word list has no WORR or APPMO. {mind} {roll_again}"
+    tab.reload()
+  }
+
+  drive_with(tab, "WLEMRP")
+  expect tab.texts(css(".rosette text")) == ["1st"]
+  expect notice(tab) == "Potting Lane is in full bloom!"
+  expect packets(tab) == "GROW WORM APPLE LEMON"
+}
+
+test "with no other whole weed, the notice names none" {
+  tab = open_game()
+  visit_street(tab, 2)
+  drive_with(tab, "_MOR")
+  expect weeds(tab) == "_ORR A_PMO G_O_ MORON" and packets(tab) == ""
+  expect notice(tab)
+    == "Weeds! {mind} An empty slot prints nothing, so fill the drum and roll again."
+}
+
+test "the sentence goes as soon as the coarse weed does" {
+  set_time_limit(120s)
+  tab = open_game()
+  visit_street(tab, 7)
+  drive_with(tab, "TOASFLE")
+  expect_plants(tab, ["TOAD", "APPLE", "LEMON"])
+  expect weeds(tab) == "FART TAISF"
+  expect notice(tab) == "Weeds! The word list has no TAISF. {mind} {roll_again}"
+
+  tab.click("Slot 1")
+  tab.press("m")
+  expect notice(tab) == "The drum is full. If every word looks right, pull the whistle."
+  drive_with(tab, "MOASFLE")
+  expect_plants(tab, ["TOAD", "FARM", "APPLE", "LEMON"])
+  expect weeds(tab) == "MAISF" and packets(tab) == "TOAD APPLE LEMON FARM"
+  expect notice(tab) == "Weeds! The word list has no MAISF. {roll_again}"
+}
+
+test "the sentence outlasts a change to another word, and an unprinted coarse word gets none" {
+  set_time_limit(120s)
+  tab = open_game()
+  visit_street(tab, 2)
+  drive_with(tab, "WMORRP")
+  tab.click("Slot 1")
+  tab.press("x")
+  expect notice(tab) == "Weeds! The word list has no APPMO. {mind} {roll_again}"
+
+  drive_with(tab, "XMOXRP")
+  tab.click("Slot 4")
+  tab.press("r")
+  expect notice(tab) == "Weeds! The word list has no APPMO or GROX. {roll_again}"
+}
+
+test "a coarse word is a weed in a lane too" {
+  tab = open_game("/?lane=stiff-7")
+  drive_with(tab, "LANPSSHEGS")
+  expect_plants(tab, ["CAMP", "SLEEP", "PLANK"])
+  expect weeds(tab) == "SHAG STORG DHESS SNOUS" and packets(tab) == "CAMP SLEEP PLANK"
+  expect notice(tab) == "Weeds! The word list has no STORG or DHESS or SNOUS. {mind} {roll_again}"
+}
+
+test "two coarse weeds get one sentence, and neither is named" {
+  tab = open_game("/?lane=gentle-115")
+  drive_with(tab, "SIMPAG")
+  expect weeds(tab) == "PIMP MGLI SHAGS AMOAN"
+  expect notice(tab) == "Weeds! The word list has no MGLI or AMOAN. {mind} {roll_again}"
+}
+
+test "a drum that could win with a coarse word still wins, though that word is a weed" {
+  set_time_limit(120s)
+  tab = open_game("/?lane=gentle-58")
+  drive_with(tab, "BACOOO")
+  for _ in 0..2 {
+    expect_plants(tab, ["BACON", "PIANO", "LILAC"])
+    expect weeds(tab) == "BOOB" and packets(tab) == "BACON PIANO LILAC"
+    expect tab.texts(css(".rosette text")) == ["1st"] and tab.is_visible("Next lane")
+    expect notice(tab) == "Weeds! {mind} Gentle Lane 58 is won all the same."
+    tab.reload()
+  }
+}
+
+test "an older save keeps its coarse packet and the rosette that came with it" {
+  tab = open_saved_game(
+    `{"street":"Gentle Lane 58","album":["BACON","PIANO","LILAC","BOOB"],"visits":{`
+      + `"Gentle Lane 58":{"letters":"BACOOO","printed":["BACON","PIANO","LILAC","BOOB"],`
+      + `"clues":[0],"prize":"second"}}}`
+  )
+  expect weeds(tab) == "BOOB" and tab.texts(css(".rosette text")) == ["2nd"]
+  visit_street(tab, 2)
+  drive_with(tab, "WMORRP")
+  tab.reload()
+  expect packets(tab) == "BACON PIANO LILAC BOOB GROW"
+}
