@@ -1,5 +1,5 @@
 // The lanes, on an upright phone.
-import test_tabs { BrowserTab, css, wait }
+import test_tabs { BrowserTab, css, role, wait }
 import ./country
 import ./helpers { drive_with, nameplate, save_with_wins, visit_lane, visit_street }
 import ./lane { Grade, Lane }
@@ -80,6 +80,56 @@ test "at 360 by 640, those lanes' controls share a screen, and the whistle shows
     wait(1s)
     expect_in_view(tab, "#scene, .drum", 360, 640)
   }
+}
+
+test "at 390 by 800, Stiff Lane 7 is all in view with a coarse weed up" {
+  set_time_limit(120s)
+  tab = open_phone(390, 800)
+  visit_lane(tab, "Stiff", 7)
+  drive_with(tab, "LANPSSHEGS")
+  expect tab.has_text(role(:status), "STORG or DHESS or SNOUS. Mind your language, please.")
+  expect_in_view(tab, "main, #scene, .notice, {controls}", 390, 800)
+}
+
+// The first two name five wide weeds and ask for a full drum. The third names six, and the last
+// wins.
+const longest_coarse_notices: List<(Text, Int, Text)> = [
+  ("Stiff", 380, "MMMMMMO_BM"), ("Stiff", 718, "_WWWWWWAMN"), ("Stiff", 380, "WWWWWWOWBW"),
+  ("Stiff", 904, "BLOBEPEZRA"),
+]
+
+test "the longest notices about language fit both phones" {
+  set_time_limit(300s)
+  tab = open_phone(390, 800, save: "compost")
+  for (grade, number, letters) in longest_coarse_notices {
+    tab.resize(390, 800)
+    visit_lane(tab, grade, number)
+    before = tab.bounding_boxes(css(controls))
+    drive_with(tab, letters)
+    expect tab.has_text(role(:status), "Mind your language, please.")
+    expect_in_view(tab, "main, #scene, .notice > *, {controls}", 390, 800)
+    expect_finger_sized(tab)
+    expect tab.bounding_boxes(css(controls)) == before
+
+    tab.resize(360, 640)
+    expect_fits_small_phone(tab)
+    expect_in_view(tab, ".notice > *", 360, 640)
+  }
+}
+
+test "a grade's last win says that there's no next lane, and fits, even with a coarse weed" {
+  set_time_limit(120s)
+  others = List.filled_by(999, i => "Stiff Lane {i + 1}").filter(name => name != "Stiff Lane 904")
+  tab = open_phone(390, 800, save: save_with_wins(others))
+  visit_lane(tab, "Stiff", 904)
+  drive_with(tab, "BLOBEPEZRA")
+  expect tab.texts(role(:status)).join("")
+    == "Weeds! Mind your language, please. Stiff Lane 904 is won all the same. "
+      + "There's no next lane, since you've won every Stiff one."
+  expect_in_view(tab, "main, #scene, .notice, {controls}", 390, 800)
+  tab.resize(360, 640)
+  expect_fits_small_phone(tab)
+  expect_in_view(tab, ".notice", 360, 640)
 }
 
 // The lanes fill the album far faster than the town could, and its tally widens as they do.
