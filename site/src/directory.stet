@@ -16,13 +16,17 @@ pub fn show_lanes() {
   Window.scroll_to("lanes")
 }
 
+fn open() {
+  if game.place is :country(_) { show_lanes() } else { @is_open = true }
+}
+
 fn choose(place: Place) {
   game.go_to(place)
   @is_open = false
 }
 
 pub view Directory() {
-  <button class="plain nameplate" id="directory" aria-haspopup="dialog" on.click={@is_open = true}>
+  <button class="plain nameplate" id="directory" aria-haspopup="dialog" on.click={open()}>
     <b>{game.street.name}</b>
     if game.place is :town(number) { <small>"{number + 1} of {town.streets.size}"</small> }
     <Icon name={icons.chevron_down}/>

@@ -78,6 +78,35 @@ test "on a phone, the sentence is brought into view under the last field" {
   expect sentence.y + sentence.height <= list.y + list.height - 5.0
 }
 
+fn is_in_list_view(tab: BrowserTab, selector: Str) -> Bool {
+  (box, list) = (tab.bounding_box(css(selector)), tab.bounding_box(css("dialog")))
+  list.y <= box.y and box.y + box.height <= list.y + list.height
+}
+
+test "the list opens at the lanes while a lane is open, and at the top in the town" {
+  set_time_limit(120s)
+  (width, height) = each((390, 800), (360, 640))
+  tab = open_game()
+  tab.resize(width, height)
+  visit_lane(tab, "Stiff", 7)
+  for _ in 0..2 {
+    tab.click(css("#directory"))
+    expect is_in_list_view(tab, "#lanes-heading") and tab.is_focused(css("#lanes-heading"))
+    expect is_in_list_view(tab, "#lanes-gentle .fingerpost") and offered(tab)[0] == "Gentle Lane 1"
+    expect not is_in_list_view(tab, "dialog h2")
+    tab.press("escape")
+    expect tab.is_focused(css("#directory"))
+    tab.reload()
+  }
+
+  tab.click(css("#directory"))
+  tab.scroll_by(css("dialog"), 0.0, -5000.0)
+  tab.click(css("#street-0"))
+  tab.click(css("#directory"))
+  expect is_in_list_view(tab, "dialog h2") and is_in_list_view(tab, "#street-0")
+  expect not is_in_list_view(tab, "#lanes-heading")
+}
+
 test "the Enter that opens a lane doesn't start a drive, and the next letter goes in its drum" {
   tab = open_game()
   visit_lane(tab, "Middling", 42)
