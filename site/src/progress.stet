@@ -129,10 +129,12 @@ pub fn Progress.record_drive(edit self, street: Str, printed: [Text], is_in_bloo
   claim @visit(street) == Visit { ..before, printed, prize: @visit(street).prize }
   claim keeps_other_streets(old self, self, street)
 
-  // The album gains every word that grows, even from a street that isn't in bloom, and nothing
-  // else.
+  // The album gains every real word that isn't coarse, even from a street that isn't in bloom, and
+  // nothing else.
   claim every word: Text {
-    @album.has(word) == ((old @album).has(word) or (printed.has(word) and words.grows(word)))
+    @album.has(word)
+      == ((old @album).has(word)
+        or (printed.has(word) and words.is_word(word) and not words.is_coarse(word)))
   }
 
   edit visit = @visits.get_or_insert(street, Visit {})

@@ -16,8 +16,4 @@ const coarse: List<Text> = [
 pub fn is_coarse(text: Str) -> Bool { coarse.has(text) }
 
 // Whether it comes up as a plant, and so leaves a packet.
-pub fn grows(text: Str) -> Bool {
-  claim result == (is_word(text) and not is_coarse(text))
-
-  is_word(text) and not is_coarse(text)
-}
+pub fn grows(text: Str) -> Bool { is_word(text) and not is_coarse(text) }
