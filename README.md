@@ -1,6 +1,6 @@
 # The Letters Come Round Again
 
-A word puzzle with a steamroller. Posters for the flower show lie end to end along a street, and each has a word with holes in it. Set one ring of letters on the drum, pull the whistle, and see whether a single drive finishes them all. Real words sprout paper plants, and nonsense comes up as labelled weeds. There are twelve streets, in which the drum grows from six letters to ten and drain covers begin to appear, and 2,997 country lanes beyond them.
+A word puzzle with a steamroller. Posters for the flower show lie end to end along a street, and each has a word with holes in it. Set one ring of letters on the drum, pull the whistle, and see whether a single drive finishes them all. Real words sprout paper plants, while nonsense and coarse words come up as labelled weeds. There are twelve streets, in which the drum grows from six letters to ten and drain covers begin to appear, and 2,997 country lanes beyond them.
 
 It's a web page of HTML and SVG, written in Stet. Stet's pages are experimental, and this one has only been tried in Chromium.
 
@@ -67,13 +67,13 @@ Beyond the town are three grades of lane, each numbered from 1 to 999. None is l
 - A typed letter goes in the chosen slot and no other, and one that's typed at a hole lands in that hole. Erasing empties one slot and leaves the rest, and clearing empties them all. Typing, erasing and clearing can't change the drum during a drive. (attempt.stet)
 - A drive starts short of the first square, moves just as far as it's told, and doesn't park before the road's end. (attempt.stet)
 - During a drive, a hole is inked just when the drum has reached it, and something comes up on a poster just when the drum has reached its last letter. Afterwards, a poster has its ink and its plant or weed whenever it says what was last printed on it. (attempt.stet)
-- A plant only comes from a word that the list accepts, and a weed only from one that it doesn't. After a drive, the street is in bloom if, and only if, the list accepts all of its words, whichever words they are. It's never in bloom with words that haven't been printed. (attempt.stet)
-- The weeds that are picked out for the notice are exactly those that are up and have no blank. Their order, and the notice's wording, are only tested. (attempt.stet)
-- Harvesting an attempt, at any point of a drive, puts every plant that's up in the album and nothing else. It wins a street that wasn't yet won just when every poster has a plant. (harvest.stet)
+- A plant only comes from a word that the list accepts and that isn't coarse, and a weed only from any other. After a drive, the street is in bloom if, and only if, the list accepts all of its words, whichever words they are, coarse ones included. It's never in bloom with words that haven't been printed. (attempt.stet)
+- The weeds that are picked out for the notice are exactly those that are up, have no blank and aren't coarse. A coarse weed is reported to it just when one is up. The names' order, and the notice's wording, are only tested. (attempt.stet)
+- Harvesting an attempt, at any point of a drive, puts every plant that's up in the album and nothing else. It wins a street that wasn't yet won just when every poster has a plant, or a weed whose word is listed but coarse. (harvest.stet)
 - A drum that's written as text reads back with every letter in its own slot. (drum.stet)
 - Recording a street's first drive in bloom gives it first prize with no clues, second with one or two, and third with more. A drive that isn't in bloom gives none, and asking for a clue again doesn't count it again. (progress.stet)
 - Recording a drive, a clue or the drum's letters leaves every other street as it was. Nothing that's recorded takes away or swaps a rosette. (progress.stet)
-- Recording a drive adds to the album each of its real words that isn't there yet, once, and never a weed. Nothing that's recorded loses or moves a packet. (progress.stet)
+- Recording a drive adds to the album each of its real words that isn't coarse and isn't there yet, once, and never a weed. Nothing that's recorded loses or moves a packet, or adds one for a coarse word. (progress.stet)
 - A grade's count of wins is the number of its lanes that have a rosette. The lane that's picked for the list is the lowest that isn't won, and the one for "Next lane" is the next such lane of the grade, going round. There's none just when all 999 are won. (lane_progress.stet)
 - The lanes that are picked as a grade's unfinished ones are exactly those that aren't won and have a letter or a clue, lowest first. The order of the grades is only tested. (lane_progress.stet)
 
@@ -83,6 +83,7 @@ Beyond the town are three grades of lane, each numbered from 1 to 999. None is l
 - Giving each street and lane a name of its own, which its progress is saved under. All the names are tried. (lane.tests)
 - Reading a lane's address or number, and keeping the address in step.
 - Reading the word list, and looking a word up in it.
+- Which words are coarse. Every listed word is tried, and just those twelve don't grow. (words.tests)
 - Passing clicks and keys to the rules, moving the cursor, and choosing which letter to erase.
 - Running a drive to its end, and harvesting whenever something comes up. Every page test checks, after each event, that the plants on show have their packets and their rosette. (game.stet)
 - Keeping two tabs' drums in step.
@@ -90,7 +91,7 @@ Beyond the town are three grades of lane, each numbered from 1 to 999. None is l
 
 **Checked on every build:** each street in town.stet is solved by the answer that's written beside it, or the build stops. That those are everyday words is a judgement, and town.tests spells them all out.
 
-**Tested in all 2,997 lanes:** each is won by the words that its clues point to, and keeps each rule of a fair puzzle above, with its winning drums counted by the test's own solver. A digest of each grade fails if any lane's posters, drain covers or answer change. (country.tests) The stock is tested for its size, for plurals, and for clues that are shared or contain their word. (stock.tests) That its words suit a ten-year-old, and that each clue points to its word, are judgements.
+**Tested in all 2,997 lanes:** each is won by the words that its clues point to, and keeps each rule of a fair puzzle above, with its winning drums counted by the test's own solver. A digest of each grade fails if any lane's posters, drain covers or answer change. Every winning drum that prints a coarse word, in a lane or the town, is found, and has to win with no packet for that word. (country.tests) The stock is tested for its size, for plurals, and for clues that are shared or contain their word. (stock.tests) That its words suit a ten-year-old, and that each clue points to its word, are judgements.
 
 **Only tested:** what the page draws and how it responds.
 
@@ -98,12 +99,13 @@ Beyond the town are three grades of lane, each numbered from 1 to 999. None is l
 - In the last street, screenshots of a wide window and of a phone are compared in grey, before and after a drive. Each hole that's in view must change its fill and gain a mark just when it's lit, on the sheet and in the picture. Stet's tests can't read a screenshot, so site/read_screenshots.mjs does that for them. (marks.tests, run by test/marks.sh)
 - All twelve streets are measured at 390 by 800 and 360 by 640, and their rows of words are counted in three wide windows. That's with the fonts of the machine that runs the tests. (phone.tests, sheet.tests)
 - Seven lanes, among them the longest and the widest, are measured on both phones, with the longest messages. (lane_phone.tests) slow/every_lane.sh measures them all, and the gate doesn't run it.
-- The lanes' list, addresses, "Next lane" and "Best in show" are read back, as are a save from before the lanes, three tabs at once, and a list of 2,997 unfinished lanes with no network. (place.tests, lane_list.tests, lane_progress.tests) No test times a lane's opening. By hand, on a busy machine, the page loaded one in under 0.7 seconds and moved to another in under 0.2, even with every lane played, which is a save of 470 KB.
+- Coarse weeds, their notices and the album are read back in the town and in lanes, and with an older save that has a coarse packet. (coarse.tests) The longest of those notices that a search found are measured on both phones. (lane_phone.tests)
+- The lanes' list, where it opens, addresses, "Next lane" and "Best in show" are read back, as are a save from before the lanes, three tabs at once, and a list of 2,997 unfinished lanes with no network. (place.tests, lane_list.tests, lane_progress.tests) No test times a lane's opening. By hand, on a busy machine, the page loaded one in under 0.7 seconds and moved to another in under 0.2, even with every lane played, which is a save of 470 KB.
 - The turning of the steamroller's drum and of the dial is measured on the screen at every square of five streets, which have drums of each size and up to three drain covers. (roller.tests)
 - The whole town is won twice, first with its own answers, and then with a different drum in every street. (directory.tests)
 - Other tests cover typing, clues, rosettes, the album, the weeds that the notice names, reloading, damaged saves, the focus, two tabs at once, a street that scrolls and a phone's screen either way round. Each slot's colour in style.css is tested for a contrast of 4.5:1 on white. The sounds are run, but nobody has listened to them.
 
-The word list, site/src/words.txt, has about 8,000 words of three to five letters, with plurals and both British and American spellings. It was written for this game and not taken from a dictionary, so it will lack some rarer words. To add one, put it anywhere in the file in capitals.
+The word list, site/src/words.txt, has about 8,000 words of three to five letters, with plurals and both British and American spellings. It was written for this game and not taken from a dictionary, so it will lack some rarer words. To add one, put it anywhere in the file in capitals. The coarse words are named in words.stet, and have to stay in the list too.
 
 The lanes are in site/src/lanes, a line each, and ship with the page. **Never edit, reorder or remake them,** since saves and links depend on them. tools/lane_maker found them, and is kept for the record and for any new grade. None had more than 12 winning drums, which leaves the word list room to grow before country.tests finds one with over 20. The stock, site/src/stock.txt, has 676 words. A clue can be reworded, but a word that a lane uses has to stay.
 
