@@ -23,6 +23,7 @@ pub fn harvest(edit progress: Progress, attempt: Attempt) {
     == (old progress.is_won(name) or every it in shown {
       it is :plant(_) or (it is :weed(word) and words.is_word(word) and words.is_coarse(word))
     })
+
   claim every other: Text {
     other == name or progress.visit(other) == (old progress).visit(other)
   }
