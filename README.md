@@ -58,36 +58,46 @@ Beyond the town are three grades of lane, each numbered from 1 to 999. None is l
 - A grade and number always give the same posters, drain covers and answer, for everyone, whatever they've played and whatever words the game learns later.
 - A save from before the lanes keeps all its letters, clues, rosettes and packets, and playing one street or lane never changes another.
 
-**Proved,** for any street, any drum that fits it, and any saved progress. A lane is a street as far as these go:
+**Proved,** for any street or lane, any drum that fits it, and any saved progress. Here a "listed" word is one in the game's word list, and "coarse" means just the twelve words above. Other rude words are treated like any word or any nonsense.
 
-- Letters land exactly where the turning drum puts them. It turns a notch for each letter, hole and drain cover, a hole gets the slot that's then underneath, and a printed letter never changes. A drain cover takes no ink, so it skips a slot. (road.stet)
-- The posters lie end to end, in order, with only drain covers between them. Every hole and printed letter is on exactly one poster, and no drain cover is on any. (street.stet)
-- A poster's word is exactly the letters on its own squares, with a blank for an empty slot. (street.stet)
-- The holes that a slot is said to reach are exactly the squares that a new letter in that slot would change. Their posters' words change, and no others. (road.stet, street.stet)
-- A typed letter goes in the chosen slot and no other, and one that's typed at a hole lands in that hole. Erasing empties one slot and leaves the rest, and clearing empties them all. Typing, erasing and clearing can't change the drum during a drive. (attempt.stet)
-- A drive starts short of the first square, moves just as far as it's told, and doesn't park before the road's end. (attempt.stet)
-- During a drive, a hole is inked just when the drum has reached it, and something comes up on a poster just when the drum has reached its last letter. Afterwards, a poster has its ink and its plant or weed whenever it says what was last printed on it. (attempt.stet)
-- A plant only comes from a word that the list accepts and that isn't coarse, and a weed only from any other. After a drive, the street is in bloom if, and only if, the list accepts all of its words, whichever words they are, coarse ones included. It's never in bloom with words that haven't been printed. (attempt.stet)
-- The weeds that are picked out for the notice are exactly those that are up, have no blank and aren't coarse. A coarse weed is reported to it just when one is up. The names' order, and the notice's wording, are only tested. (attempt.stet)
-- Harvesting an attempt, at any point of a drive, puts every plant that's up in the album and nothing else. It wins a street that wasn't yet won just when every poster has a plant, or a weed whose word is listed but coarse. (harvest.stet)
-- A drum that's written as text reads back with every letter in its own slot. (drum.stet)
-- Recording a street's first drive in bloom gives it first prize with no clues, second with one or two, and third with more. A drive that isn't in bloom gives none, and asking for a clue again doesn't count it again. (progress.stet)
-- Recording a drive, a clue or the drum's letters leaves every other street as it was. Nothing that's recorded takes away or swaps a rosette. (progress.stet)
-- Recording a drive adds to the album each of its real words that isn't coarse and isn't there yet, once, and never a weed. Nothing that's recorded loses or moves a packet, or adds one for a coarse word. (progress.stet)
-- A grade's count of wins is the number of its lanes that have a rosette. The lane that's picked for the list is the lowest that isn't won, and the one for "Next lane" is the next such lane of the grade, going round. There's none just when all 999 are won. (lane_progress.stet)
-- The lanes that are picked as a grade's unfinished ones are exactly those that aren't won and have a letter or a clue, lowest first. The order of the grades is only tested. (lane_progress.stet)
+The drum and the posters (road.stet, street.stet, drum.stet):
 
-**Where the proofs stop.** Most of them are about calls that return, and don't rule out a panic. These jobs lie on either side of them, and are only tested:
+- Letters land exactly where the turning drum puts them. It turns a notch for each printed letter, hole and drain cover, and a hole gets the slot that's then underneath. A printed letter never changes, and a drain cover takes no ink.
+- The posters lie end to end, in order, with only drain covers between them. Every hole and printed letter is on exactly one poster, and no drain cover is on any.
+- A poster's word is exactly the letters on its own squares, with a blank for an empty slot.
+- A new letter in a slot changes every hole that the slot is said to reach, and the words that those holes are in. It changes no other square or word.
+- A drum that's written as text, as it is for a save, reads back with every letter in its own slot.
 
+Setting letters and driving (attempt.stet):
+
+- A typed letter goes in the chosen slot and no other, and one that's typed at a hole lands in that hole. Erasing empties one slot, and clearing empties them all. None of these changes the drum during a drive.
+- The steamroller starts before the first square, and doesn't park before the road's end.
+- During a drive, a hole is inked just when the drum has reached it, and a plant or weed comes up just when the drum has reached its poster's last letter. Afterwards, a poster shows its ink and its plant or weed whenever its word is the one that was last printed there.
+- A listed word that isn't coarse comes up as a plant. Anything else comes up as a weed.
+- After a drive, the street is in bloom if, and only if, all of its words are listed, coarse ones included. The right letters aren't enough until they've been printed.
+- The notice is given exactly the weeds that are up, have all their letters and aren't coarse. It's also told whether a coarse weed is up.
+
+Packets and rosettes (harvest.stet, progress.stet, lane_progress.stet):
+
+- Whenever the game takes stock of a street, even during a drive, every plant that's up gets a packet, and nothing else does. The street is won if a listed word has come up on every poster, and not before.
+- A street's first win earns first prize with no clues, second with one or two, and third with more. Asking for a clue again doesn't count it again.
+- Recording a drive, a clue or the drum's letters leaves every other street as it was. It never takes away or swaps a rosette, and never loses or moves a packet. A new packet is always for a listed word that isn't coarse and has no packet yet.
+- A grade's count of wins is the number of its lanes that have a rosette.
+- The lane that the list offers is the grade's lowest that isn't won. "Next lane" is the next one that isn't won, going round from 999 to 1. There's none just when all 999 are won.
+- A grade's unfinished lanes are exactly those that aren't won and have a letter or a clue, lowest first.
+
+**Where the proofs stop.** They're about the game's rules, and not about the page that shows them or the browser that stores them. Most don't rule out a panic, which is the page stopping with an error. These jobs are only tested:
+
+- Drawing what the rules say, including the lit holes, and the notice's wording and the order of its names.
+- Passing clicks and keys to the rules, moving the cursor, and choosing which letter to erase.
+- Running a drive to its end, and taking stock whenever something comes up. Every page test checks, after each event, that the plants on show have their packets and their rosette. (game.stet)
+- Counting the town's wins, choosing "Next street", saying "Best in show", and putting the grades in order.
 - Turning the words and clues in town.stet, lanes/ and stock.txt into those particular squares and posters.
-- Giving each street and lane a name of its own, which its progress is saved under. All the names are tried. (lane.tests)
-- Reading a lane's address or number, and keeping the address in step.
 - Reading the word list, and looking a word up in it.
 - Which words are coarse. Every listed word is tried, and just those twelve don't grow. (words.tests)
-- Passing clicks and keys to the rules, moving the cursor, and choosing which letter to erase.
-- Running a drive to its end, and harvesting whenever something comes up. Every page test checks, after each event, that the plants on show have their packets and their rosette. (game.stet)
-- Keeping two tabs' drums in step.
-- Saving the progress and reading it back. A save that can be read is trusted, so a word stays in the album even if it later leaves the list.
+- Giving each street and lane a name of its own, which its progress is saved under. All the names are tried. (lane.tests)
+- Reading a lane's address or number, and keeping the address in step.
+- Saving the progress, reading it back, and keeping two tabs in step. So a rosette or packet can still be lost to a browser's crash, or to two tabs saving in the same instant. A save that can be read is trusted, so a word stays in the album even if it later leaves the list.
 
 **Checked on every build:** each street in town.stet is solved by the answer that's written beside it, or the build stops. That those are everyday words is a judgement, and town.tests spells them all out.
 
