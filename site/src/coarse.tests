@@ -1,5 +1,5 @@
 // Coarse words, as the page shows them.
-import test_tabs { BrowserTab, css, role }
+import test_tabs { BrowserTab, css, role, wait }
 import ./helpers { drive_with, open_game, open_saved_game, visit_street }
 
 with test_tabs
@@ -12,6 +12,10 @@ fn notice(tab: BrowserTab) -> Text { tab.texts(role(:status)).join("") }
 // A weed's label is its word and a four-letter ending, as in MORONwort.
 fn weeds(tab: BrowserTab) -> Text {
   tab.texts(css(".weed .name")).map(name => "{name[..name.size - 4]}").join(" ")
+}
+
+fn labels(tab: BrowserTab) -> List<Text> {
+  tab.texts(css(".marker text")).chunks(2).map(lines => lines.join(" "))
 }
 
 fn expect_plants(tab: BrowserTab, words: [Text]) {
@@ -126,4 +130,34 @@ test "an older save keeps its coarse packet and the rosette that came with it" {
   drive_with(tab, "WMORRP")
   tab.reload()
   expect packets(tab) == "BACON PIANO LILAC BOOB GROW"
+}
+
+test "one of the foulest words is a Common Blushwort, and isn't named, even after a reload" {
+  set_time_limit(120s)
+  tab = open_game()
+  visit_street(tab, 4)
+  drive_with(tab, "EATARS")
+  for _ in 0..2 {
+    expect_plants(tab, ["ROSE", "PEAR", "VASE"])
+    expect packets(tab) == "ROSE PEAR VASE"
+    expect notice(tab) == "Weeds! The word list has no SUTAR or SOAL. {mind} {roll_again}"
+    expect labels(tab) == ["Lesser SUTARbane", "Common Blushwort", "False SOALdock"]
+    tab.reload()
+  }
+}
+
+test "a coarse word that isn't listed wins nothing, and costs no prize" {
+  set_time_limit(120s)
+  tab = open_game("/?lane=gentle-229")
+  drive_with(tab, "LACAPA")
+  expect_plants(tab, ["LACE", "PALE", "CANAL", "FLOCK"])
+  expect labels(tab) == ["Common Blushwort"] and tab.texts(css(".weedy b")).join("") == "CRAP"
+  expect tab.count(css(".rosette")) == 0 and notice(tab) == "Weeds! {mind} {roll_again}"
+
+  tab.click("Slot 5")
+  tab.press("b")
+  tab.press("enter")
+  wait(10s)
+  expect tab.texts(css(".rosette text")) == ["1st"]
+  expect notice(tab) == "Gentle Lane 229 is in full bloom!"
 }
