@@ -1,5 +1,6 @@
 // What grows from a word. The same word always gives the same plant, in the street or in the album.
 import random { Rng }
+import ./words
 
 pub type Form =
   | daisy
@@ -90,6 +91,16 @@ const habits: List<Text> = [
 const weed_endings: List<Text> = ["wort", "weed", "bane", "dock"]
 
 pub fn weed_of(word: Str) -> Weed {
+  // A coarse word's weed is a Common Blushwort, and any other is named after its word.
+  claim if words.is_coarse(word) {
+    result.habit == "Common" and result.name == "Blushwort"
+  } else {
+    result.name.starts_with(word)
+  }
+
+  // Nobody has a coarse word said back to them.
+  claim if words.is_coarse(word) { not result.name.contains(word) }
+
   var rng = seeded_by(word)
   var stems = List<Stem>()
   for x in [-52.0, 6.0, 48.0] {

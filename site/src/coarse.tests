@@ -1,6 +1,8 @@
 // Coarse words, as the page shows them.
 import test_tabs { BrowserTab, css, role, wait }
-import ./helpers { drive_with, open_game, open_saved_game, visit_street }
+import ./country { all_lanes, drum_for }
+import ./helpers { drive_with, open_game, open_saved_game, visit_lane, visit_street }
+import ./words { coarse_words }
 
 with test_tabs
 
@@ -160,4 +162,20 @@ test "a coarse word that isn't listed wins nothing, and costs no prize" {
   wait(10s)
   expect tab.texts(css(".rosette text")) == ["1st"]
   expect notice(tab) == "Gentle Lane 229 is in full bloom!"
+}
+
+// This reads all that the page shows, where a poster's letters stand apart, so it covers any new
+// place that a word might be said.
+test "every coarse word can be printed, and then shows only as the letters on its poster" {
+  set_time_limit(300s)
+  lanes = all_lanes(:middling)
+  tab = open_game()
+  for word in coarse_words() {
+    index = lanes.find_where(lane => drum_for(lane, word) is not none) else panic("it fits no lane")
+    visit_lane(tab, "Middling", index + 1)
+    drive_with(tab, drum_for(lanes[index], word) else panic("it fitted just now"))
+    expect not tab.screen().upper_ascii().contains(word) and not packets(tab).contains(word)
+    expect tab.texts(css(".weedy b")).join("").contains(word)
+    expect labels(tab).has("Common Blushwort") and notice(tab).contains(mind)
+  }
 }

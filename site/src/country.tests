@@ -11,7 +11,7 @@ import ./words
 
 const word_list: Str = embed "words.txt"
 
-fn all_lanes(grade: Grade) -> List<Street> {
+pub fn all_lanes(grade: Grade) -> List<Street> {
   List.filled_by(999, i => street_of(Lane { grade, number: i + 1 }))
 }
 
@@ -46,6 +46,19 @@ fn with_word(letters: [u8], squares: Str, start: Int, word: Str) -> List<u8>? {
   }
 
   set
+}
+
+// A drum that prints this word somewhere in the street, with its other slots empty.
+pub fn drum_for(street: Street, word: Str) -> Text? {
+  squares = drawn(street)
+  empty = List.filled(street.road.drum_size, u8('_'))
+  for poster in street.posters {
+    if poster.end - poster.start != word.size { continue }
+    letters = (with_word(empty, squares, poster.start, word) else continue).utf8_lossy()
+    if street.words(Drum.spelled(letters, letters.size)).has(word) { return letters }
+  }
+
+  none
 }
 
 test "Stiff Lane 42 has its name, its squares and its clues" {

@@ -48,6 +48,21 @@ test "just the twelve coarse words are listed and don't grow" {
     == "BOOB BOOBS DAMN DAMNS FART FARTS MORON PIMP PIMPS SEXY SHAG SHAGS"
 }
 
+// These are written out in full, so that one slip can't change both them and the game's own.
+pub fn coarse_words() -> List<Text> {
+  text = """
+    BOOB BOOBS DAMN DAMNS FART FARTS MORON PIMP PIMPS SEXY SHAG SHAGS
+    ARSE ARSES BITCH COON COONS CRAP CRAPS CUNT CUNTS FUCK FUCKS GOOK GOOKS PAKI PAKIS PISS PISSS
+    PORN PORNS SHIT SHITS SLUT SLUTS TURD TURDS TWAT TWATS WANK WANKS WHORE WOG WOGS
+    """
+  text.words().list().map(word => "{word}")
+}
+
+test "just those 44 words are coarse, and all but the twelve stay out of the list" {
+  expect coarse.sorted() == coarse_words().sorted() and coarse.size == 44
+  expect coarse_words().filter(word => is_word(word)) == coarse_words()[..12]
+}
+
 test "only a whole word is coarse" {
   expect not is_coarse(each("", "FAR", "FARTX", "XFART", "FART_", "MORO_", "DAMNA", "BOOBY", "SEX"))
 }
