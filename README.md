@@ -10,15 +10,15 @@ It's a web page of HTML and SVG, written in Stet. Stet's pages are experimental,
     stet prove
     slow/every_lane.sh     # measures every lane on both phones, in about 13 minutes
 
-**A question for the owner:** should a drum that prints a coarse word still win? 41 drums, in 30 lanes, could already win with one, such as BACOOO in Gentle Lane 58. A drum that could once win must always win, so these still earn their rosette, though the word is a weed and leaves no packet. No street in the town has such a drum. To refuse them, that rule would need an exception.
-
 ## How to play
 
 - Touch a slot on the drum, or any hole, to light up every hole that shares its letter. A lit hole is filled with its slot's colour and has a dark arrow over it, and in the picture it has a frame too. The kerbstones show which slot meets each square. A drain cover is a square that uses up one slot.
 - Type a letter, or use the keys on the screen. Left and Right move on, Backspace erases, and Clear empties the drum, with no undo.
 - Pull the whistle, or press Enter. Pull it again for full steam. The notice then names each weed that has all its letters, in street order, and asks for a full drum if a slot is empty.
-- Twelve words are coarse: BOOB, BOOBS, DAMN, DAMNS, FART, FARTS, MORON, PIMP, PIMPS, SEXY, SHAG and SHAGS. A poster whose whole word is one of them comes up as a labelled weed, and leaves no packet, though a packet from an older save stays. The notice doesn't name it. Once the drive is over, and for as long as such a weed is up, the notice says "Mind your language, please." once, after "Weeds!" and any names.
-- A coarse word is still in the word list, so it doesn't stop a win if all the other words are listed too. The notice then goes on to say that the lane "is won all the same".
+- 44 words are coarse. Twelve are in the word list: BOOB, BOOBS, DAMN, DAMNS, FART, FARTS, MORON, PIMP, PIMPS, SEXY, SHAG and SHAGS. The rest stay out of it: ARSE, BITCH, COON, CRAP, CUNT, FUCK, GOOK, PAKI, PISS, PORN, SHIT, SLUT, TURD, TWAT, WANK, WHORE and WOG, and each of these that has three or four letters, with an S on the end.
+- No list catches everything, and this one is fixed. Other words are treated as before, however rude: a listed one, such as PRICK or COCK, is a plant, and any other is a weed that's named after it. Only a poster's whole word is judged, so that goes for a coarse word with another letter or an empty hole beside it, too.
+- A poster whose word is coarse still shows what was printed. It comes up as a weed labelled "Common Blushwort", and leaves no packet, though a packet from an older save stays. The notice doesn't name it. Once the drive is over, and for as long as such a weed is up, the notice says "Mind your language, please." once, after "Weeds!" and any names.
+- A drum whose words are all listed wins, even if one is coarse. The notice then goes on to say that the lane "is won all the same". 41 drums, in 30 lanes, win like that, such as BACOOO in Gentle Lane 58, and none in the town. A coarse word that isn't listed never helps to win.
 - On an upright phone the drum is a strip of slots, and Clear is beside the whistle. With no clues open, a whole street fits 390 by 800, and all but its picture fits 360 by 640. The whistle brings the picture into view. Slots, holes and keys take a touch over at least 24 pixels each way, which for a hole in the picture is a little more than its outline.
 - Where a wide window needs two rows for the words, they're shared evenly.
 - A poster's clue points to one solution, and every street in the town has at least one other. Winning with no clues earns first prize, with one or two second, and with more third. The first win settles it.
@@ -52,13 +52,13 @@ Beyond the town are three grades of lane, each numbered from 1 to 999. None is l
 - Touching a slot visibly marks every hole that it will reach, and no other, on any screen.
 - A save that could once be read keeps all its letters, clues, rosettes and packets.
 - A drum that could once win a street still wins it, so words are only ever added to the list.
-- The notice never repeats a coarse word.
+- Neither the notice nor a weed's label ever repeats a coarse word.
 - Every word that isn't coarse comes up as a plant if it's listed, and as a weed if it isn't.
 - Every lane is won by the everyday words that its clues point to.
 - A grade and number always give the same posters, drain covers and answer, for everyone, whatever they've played and whatever words the game learns later.
 - A save from before the lanes keeps all its letters, clues, rosettes and packets, and playing one street or lane never changes another.
 
-**Proved,** for any street or lane, any drum that fits it, and any saved progress. Here a "listed" word is one in the game's word list, and "coarse" means just the twelve words above. Other rude words are treated like any word or any nonsense.
+**Proved,** for any street or lane, any drum that fits it, and any saved progress. Here a "listed" word is one in the game's word list, and "coarse" means that a poster's whole word is one of the 44 above.
 
 The drum and the posters (road.stet, street.stet, drum.stet):
 
@@ -68,7 +68,7 @@ The drum and the posters (road.stet, street.stet, drum.stet):
 - A new letter in a slot changes every hole that the slot is said to reach, and the words that those holes are in. It changes no other square or word.
 - A drum that's written as text, as it is for a save, reads back with every letter in its own slot.
 
-Setting letters and driving (attempt.stet):
+Setting letters and driving (attempt.stet, botany.stet):
 
 - A typed letter goes in the chosen slot and no other, and one that's typed at a hole lands in that hole. Erasing empties one slot, and clearing empties them all. None of these changes the drum during a drive.
 - The steamroller starts before the first square, and doesn't park before the road's end.
@@ -76,6 +76,7 @@ Setting letters and driving (attempt.stet):
 - A listed word that isn't coarse comes up as a plant. Anything else comes up as a weed.
 - After a drive, the street is in bloom if, and only if, all of its words are listed, coarse ones included. The right letters aren't enough until they've been printed.
 - The notice is given exactly the weeds that are up, have all their letters and aren't coarse. It's also told whether a coarse weed is up.
+- A coarse word's weed is given the name "Common Blushwort". Any other weed's name begins with its word.
 
 Packets and rosettes (harvest.stet, progress.stet, lane_progress.stet):
 
@@ -88,13 +89,13 @@ Packets and rosettes (harvest.stet, progress.stet, lane_progress.stet):
 
 **Where the proofs stop.** They're about the game's rules, and not about the page that shows them or the browser that stores them. Most don't rule out a panic, which is the page stopping with an error. These jobs are only tested:
 
-- Drawing what the rules say, including the lit holes, and the notice's wording and the order of its names.
+- Drawing what the rules say, including the lit holes, the weeds' labels, and the notice's wording and the order of its names.
 - Passing clicks and keys to the rules, moving the cursor, and choosing which letter to erase.
 - Running a drive to its end, and taking stock whenever something comes up. Every page test checks, after each event, that the plants on show have their packets and their rosette. (game.stet)
 - Counting the town's wins, choosing "Next street", saying "Best in show", and putting the grades in order.
 - Turning the words and clues in town.stet, lanes/ and stock.txt into those particular squares and posters.
 - Reading the word list, and looking a word up in it.
-- Which words are coarse. Every listed word is tried, and just those twelve don't grow. (words.tests)
+- Which words are coarse. The 44 are written out again, and every listed word is tried, of which just those twelve don't grow. (words.tests)
 - Giving each street and lane a name of its own, which its progress is saved under. All the names are tried. (lane.tests)
 - Reading a lane's address or number, and keeping the address in step.
 - Saving the progress, reading it back, and keeping two tabs in step. So a rosette or packet can still be lost to a browser's crash, or to two tabs saving in the same instant. A save that can be read is trusted, so a word stays in the album even if it later leaves the list.
@@ -109,13 +110,13 @@ Packets and rosettes (harvest.stet, progress.stet, lane_progress.stet):
 - In the last street, screenshots of a wide window and of a phone are compared in grey, before and after a drive. Each hole that's in view must change its fill and gain a mark just when it's lit, on the sheet and in the picture. Stet's tests can't read a screenshot, so site/read_screenshots.mjs does that for them. (marks.tests, run by test/marks.sh)
 - All twelve streets are measured at 390 by 800 and 360 by 640, and their rows of words are counted in three wide windows. That's with the fonts of the machine that runs the tests. (phone.tests, sheet.tests)
 - Seven lanes, among them the longest and the widest, are measured on both phones, with the longest messages. (lane_phone.tests) slow/every_lane.sh measures them all, and the gate doesn't run it.
-- Coarse weeds, their notices and the album are read back in the town and in lanes, and with an older save that has a coarse packet. (coarse.tests) The longest of those notices that a search found are measured on both phones. (lane_phone.tests)
+- Coarse weeds, their notices and the album are read back in the town and in lanes, and with an older save that has a coarse packet. Each of the 44 is printed in a lane, and the whole page is searched for it. (coarse.tests) The longest of those notices that a search found are measured on both phones. (lane_phone.tests)
 - The lanes' list, where it opens, addresses, "Next lane" and "Best in show" are read back, as are a save from before the lanes, three tabs at once, and a list of 2,997 unfinished lanes with no network. (place.tests, lane_list.tests, lane_progress.tests) No test times a lane's opening. By hand, on a busy machine, the page loaded one in under 0.7 seconds and moved to another in under 0.2, even with every lane played, which is a save of 470 KB.
 - The turning of the steamroller's drum and of the dial is measured on the screen at every square of five streets, which have drums of each size and up to three drain covers. (roller.tests)
 - The whole town is won twice, first with its own answers, and then with a different drum in every street. (directory.tests)
 - Other tests cover typing, clues, rosettes, the album, the weeds that the notice names, reloading, damaged saves, the focus, two tabs at once, a street that scrolls and a phone's screen either way round. Each slot's colour in style.css is tested for a contrast of 4.5:1 on white. The sounds are run, but nobody has listened to them.
 
-The word list, site/src/words.txt, has about 8,000 words of three to five letters, with plurals and both British and American spellings. It was written for this game and not taken from a dictionary, so it will lack some rarer words. To add one, put it anywhere in the file in capitals. The coarse words are named in words.stet, and have to stay in the list too.
+The word list, site/src/words.txt, has about 8,000 words of three to five letters, with plurals and both British and American spellings. It was written for this game and not taken from a dictionary, so it will lack some rarer words. To add one, put it anywhere in the file in capitals. The coarse words are named in words.stet. Twelve have to stay in the list, and the rest out of it.
 
 The lanes are in site/src/lanes, a line each, and ship with the page. **Never edit, reorder or remake them,** since saves and links depend on them. tools/lane_maker found them, and is kept for the record and for any new grade. None had more than 12 winning drums, which leaves the word list room to grow before country.tests finds one with over 20. The stock, site/src/stock.txt, has 676 words. A clue can be reworded, but a word that a lane uses has to stay.
 

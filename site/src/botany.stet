@@ -107,12 +107,14 @@ pub fn weed_of(word: Str) -> Weed {
     stems.push(Stem { x, y: -135.0 - 65.0 * rng.float(), scale: 0.8 + 0.4 * rng.float() })
   }
 
-  Weed {
+  weed = Weed {
     habit: pick(edit rng, habits),
     name: "{word}{pick(edit rng, weed_endings)}",
     lean: rng.between(-8, 8),
     stems,
   }
+
+  if words.is_coarse(word) { Weed { ..weed, habit: "Common", name: "Blushwort" } } else { weed }
 }
 
 fn genus(word: Str) -> Text {

@@ -11,7 +11,7 @@ const roll_again = "Change a letter and roll again."
 
 fn notice(tab: BrowserTab) -> Text { tab.texts(role(:status)).join("") }
 
-// A weed's label is its word and a four-letter ending, as in MORONwort.
+// A weed's name is its word and a four-letter ending, as in WORRwort, so a Blushwort gives Blush.
 fn weeds(tab: BrowserTab) -> Text {
   tab.texts(css(".weed .name")).map(name => "{name[..name.size - 4]}").join(" ")
 }
@@ -40,7 +40,7 @@ test "MORON is an unnamed weed with no packet, even after a reload, and costs no
   drive_with(tab, "WMORRP")
   for _ in 0..2 {
     expect_plants(tab, ["GROW"])
-    expect weeds(tab) == "WORR APPMO MORON" and packets(tab) == "GROW"
+    expect weeds(tab) == "WORR APPMO Blush" and packets(tab) == "GROW"
     expect notice(tab) == "Weeds! The word list has no WORR or APPMO. {mind} {roll_again}"
     tab.reload()
   }
@@ -55,7 +55,7 @@ test "with no other whole weed, the notice names none" {
   tab = open_game()
   visit_street(tab, 2)
   drive_with(tab, "_MOR")
-  expect weeds(tab) == "_ORR A_PMO G_O_ MORON" and packets(tab) == ""
+  expect weeds(tab) == "_ORR A_PMO G_O_ Blush" and packets(tab) == ""
   expect notice(tab)
     == "Weeds! {mind} An empty slot prints nothing, so fill the drum and roll again."
 }
@@ -66,7 +66,7 @@ test "the sentence goes as soon as the coarse weed does" {
   visit_street(tab, 7)
   drive_with(tab, "TOASFLE")
   expect_plants(tab, ["TOAD", "APPLE", "LEMON"])
-  expect weeds(tab) == "FART TAISF"
+  expect weeds(tab) == "Blush TAISF"
   expect notice(tab) == "Weeds! The word list has no TAISF. {mind} {roll_again}"
 
   tab.click("Slot 1")
@@ -97,14 +97,14 @@ test "a coarse word is a weed in a lane too" {
   tab = open_game("/?lane=stiff-7")
   drive_with(tab, "LANPSSHEGS")
   expect_plants(tab, ["CAMP", "SLEEP", "PLANK"])
-  expect weeds(tab) == "SHAG STORG DHESS SNOUS" and packets(tab) == "CAMP SLEEP PLANK"
+  expect weeds(tab) == "Blush STORG DHESS SNOUS" and packets(tab) == "CAMP SLEEP PLANK"
   expect notice(tab) == "Weeds! The word list has no STORG or DHESS or SNOUS. {mind} {roll_again}"
 }
 
 test "two coarse weeds get one sentence, and neither is named" {
   tab = open_game("/?lane=gentle-115")
   drive_with(tab, "SIMPAG")
-  expect weeds(tab) == "PIMP MGLI SHAGS AMOAN"
+  expect weeds(tab) == "Blush MGLI Blush AMOAN"
   expect notice(tab) == "Weeds! The word list has no MGLI or AMOAN. {mind} {roll_again}"
 }
 
@@ -114,7 +114,7 @@ test "a drum that could win with a coarse word still wins, though that word is a
   drive_with(tab, "BACOOO")
   for _ in 0..2 {
     expect_plants(tab, ["BACON", "PIANO", "LILAC"])
-    expect weeds(tab) == "BOOB" and packets(tab) == "BACON PIANO LILAC"
+    expect labels(tab) == ["Common Blushwort"] and packets(tab) == "BACON PIANO LILAC"
     expect tab.texts(css(".rosette text")) == ["1st"] and tab.is_visible("Next lane")
     expect notice(tab) == "Weeds! {mind} Gentle Lane 58 is won all the same."
     tab.reload()
@@ -127,7 +127,7 @@ test "an older save keeps its coarse packet and the rosette that came with it" {
       + `"Gentle Lane 58":{"letters":"BACOOO","printed":["BACON","PIANO","LILAC","BOOB"],`
       + `"clues":[0],"prize":"second"}}}`
   )
-  expect weeds(tab) == "BOOB" and tab.texts(css(".rosette text")) == ["2nd"]
+  expect labels(tab) == ["Common Blushwort"] and tab.texts(css(".rosette text")) == ["2nd"]
   visit_street(tab, 2)
   drive_with(tab, "WMORRP")
   tab.reload()
@@ -158,7 +158,7 @@ test "a coarse word that isn't listed wins nothing, and costs no prize" {
 
   tab.click("Slot 5")
   tab.press("b")
-  tab.press("enter")
+  tab.click("Pull the whistle")
   wait(10s)
   expect tab.texts(css(".rosette text")) == ["1st"]
   expect notice(tab) == "Gentle Lane 229 is in full bloom!"

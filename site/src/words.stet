@@ -7,10 +7,15 @@ pub const count = known.size
 
 pub fn is_word(text: Str) -> Bool { known.has(text) }
 
-// These stay in the list, since some drums that win a lane print one.
 const coarse: List<Text> = [
+  // These stay in the list, since some drums that win a lane print one.
   "BOOB", "BOOBS", "DAMN", "DAMNS", "FART", "FARTS", "MORON", "PIMP", "PIMPS", "SEXY", "SHAG",
   "SHAGS",
+
+  // These stay out of it, so that they never help to win.
+  "ARSE", "ARSES", "BITCH", "COON", "COONS", "CRAP", "CRAPS", "CUNT", "CUNTS", "FUCK", "FUCKS",
+  "GOOK", "GOOKS", "PAKI", "PAKIS", "PISS", "PISSS", "PORN", "PORNS", "SHIT", "SHITS", "SLUT",
+  "SLUTS", "TURD", "TURDS", "TWAT", "TWATS", "WANK", "WANKS", "WHORE", "WOG", "WOGS",
 ]
 
 pub fn is_coarse(text: Str) -> Bool { coarse.has(text) }

@@ -43,7 +43,7 @@ test "nonsense, parts of words and words with blanks don't count" {
   expect not is_word(each("", "PQAS", "TULI", "PE_S", "PEAS PEAT"))
 }
 
-test "just the twelve coarse words are listed and don't grow" {
+test "just twelve coarse words are listed, and every other listed word grows" {
   expect list.words().list().filter(word => not grows(word)).sorted().join(" ")
     == "BOOB BOOBS DAMN DAMNS FART FARTS MORON PIMP PIMPS SEXY SHAG SHAGS"
 }
