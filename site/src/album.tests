@@ -1,5 +1,5 @@
 import test_tabs { css }
-import ./helpers { drive_with, drum_letters, open_game, visit_street }
+import ./helpers { drive_with, drum_letters, open_game, open_saved_game, visit_street }
 
 with test_tabs
 
@@ -46,4 +46,23 @@ test "an album that was edited by hand still shows every packet" {
   tab.click("Seed album")
   expect tab.texts(css("figcaption")) == ["PEAS", "ÉCLAT", "I", "", "PEAS"]
   expect tab.count(css("dialog .plant")) == 5
+}
+
+test "LAB has the same harmless name in the street and on its packet" {
+  set_time_limit(60s)
+  tab = open_game("/?lane=gentle-716")
+  drive_with(tab, "LSBALL")
+  names = tab.texts(css("#scene .label text"))
+  expect names.sorted()
+    == ["Cabalia splendens", "Dellia magnifica", "Labradoria magnifica", "Stillia magnifica"]
+  expect tab.texts(css(".rosette text")) == ["1st"]
+  tab.click("Seed album")
+  expect tab.texts(css("dialog .label text")) == names.reversed()
+}
+
+test "a packet of LAB that was saved earlier stays, and shows the harmless name" {
+  tab = open_saved_game(`{"album":["LAB"]}`)
+  tab.click("Seed album")
+  expect tab.texts(css("figcaption")) == ["LAB"]
+  expect tab.texts(css("dialog .label text")) == ["Labradoria magnifica"]
 }
