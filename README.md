@@ -19,6 +19,7 @@ It's a web page of HTML and SVG, written in Stet. Stet's pages are experimental,
 - No list catches everything, and this one is fixed. Other words are treated as before, however rude: a listed one, such as PRICK or COCK, is a plant, and any other is a weed that's named after it. Only a poster's whole word is judged, so that goes for a coarse word with another letter or an empty hole beside it, too.
 - A poster whose word is coarse still shows what was printed. It comes up as a weed labelled "Common Blushwort", and leaves no packet, though a packet from an older save stays. The notice doesn't name it. Once the drive is over, and for as long as such a weed is up, the notice says "Mind your language, please." once, after "Weeds!" and any names.
 - A drum whose words are all listed wins, even if one is coarse. The notice then goes on to say that the lane "is won all the same". 41 drums, in 30 lanes, win like that, such as BACOOO in Gentle Lane 58, and none in the town. A coarse word that isn't listed never helps to win.
+- A plant's Latin name is made from its word, as in "Poppia", and isn't saved. LAB's is "Labradoria magnifica", since the usual ending would make it obscene.
 - On an upright phone the drum is a strip of slots, and Clear is beside the whistle. With no clues open, a whole street fits 390 by 800, and all but its picture fits 360 by 640. The whistle brings the picture into view. Slots, holes and keys take a touch over at least 24 pixels each way, which for a hole in the picture is a little more than its outline.
 - Where a wide window needs two rows for the words, they're shared evenly.
 - A poster's clue points to one solution, and every street in the town has at least one other. Winning with no clues earns first prize, with one or two second, and with more third. The first win settles it.
@@ -111,6 +112,7 @@ Packets and rosettes (harvest.stet, progress.stet, lane_progress.stet):
 - All twelve streets are measured at 390 by 800 and 360 by 640, and their rows of words are counted in three wide windows. That's with the fonts of the machine that runs the tests. (phone.tests, sheet.tests)
 - Seven lanes, among them the longest and the widest, are measured on both phones, with the longest messages. (lane_phone.tests) slow/every_lane.sh measures them all, and the gate doesn't run it.
 - Coarse weeds, their notices and the album are read back in the town and in lanes, and with an older save that has a coarse packet. Each of the 44 is printed in a lane, and the whole page is searched for it. (coarse.tests) The longest of those notices that a search found are measured on both phones. (lane_phone.tests)
+- Every listed word's Latin name is checked, as whole words, against the coarse words and a short list of obscene ones. (botany.tests) LAB's is read back in the street and the album, and from an older save. (album.tests)
 - The lanes' list, where it opens, addresses, "Next lane" and "Best in show" are read back, as are a save from before the lanes, three tabs at once, and a list of 2,997 unfinished lanes with no network. (place.tests, lane_list.tests, lane_progress.tests) No test times a lane's opening. By hand, on a busy machine, the page loaded one in under 0.7 seconds and moved to another in under 0.2, even with every lane played, which is a save of 470 KB.
 - The turning of the steamroller's drum and of the dial is measured on the screen at every square of five streets, which have drums of each size and up to three drain covers. (roller.tests)
 - The whole town is won twice, first with its own answers, and then with a different drum in every street. (directory.tests)

@@ -119,6 +119,9 @@ pub fn weed_of(word: Str) -> Weed {
 
 fn genus(word: Str) -> Text {
   stem = word.strip_suffix("E") else word.strip_suffix("Y") else word.strip_suffix("I") else word
+
+  // The usual ending would make this one obscene.
+  if stem == "LAB" { return "Labradoria" }
   initial = stem.first_bytes(1)
   "{initial}{stem[initial.size..].lower_ascii()}ia"
 }
