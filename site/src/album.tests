@@ -12,6 +12,17 @@ test "an empty album says how to fill it, and keeps typing away from the drum" {
   expect tab.count(css("dialog")) == 0 and drum_letters(tab) == "______"
 }
 
+test "after a drive whose only real word is coarse, the empty album says why, and what's to collect" {
+  tab = open_game()
+  visit_street(tab, 2)
+  drive_with(tab, "_MOR")
+  tab.click("Seed album")
+  expect tab.count(css("figure")) == 0
+  expect tab.texts(css("dialog > p")).join("")
+    == "Every real word that you print leaves a packet here, unless it's coarse, even if the rest "
+      + "of its street is weeds. There are 7,996 to collect."
+}
+
 test "each real word is kept once, with the newest first, and weeds aren't kept" {
   set_time_limit(60s)
   tab = open_game()
