@@ -1,7 +1,10 @@
 import test_tabs { css }
 import ./helpers { drive_with, drum_letters, open_game, open_saved_game, visit_street }
+import ./progress { Progress }
 
 with test_tabs
+
+const word_list: Str = embed "words.txt"
 
 test "an empty album says how to fill it, and keeps typing away from the drum" {
   tab = open_game()
@@ -21,6 +24,15 @@ test "after a drive whose only real word is coarse, the empty album says why, an
   expect tab.texts(css("dialog > p")).join("")
     == "Every real word that you print leaves a packet here, unless it's coarse, even if the rest "
       + "of its street is weeds. There are 7,996 to collect."
+}
+
+test "the empty album counts just the packets that printing the whole word list would leave" {
+  set_time_limit(60s)
+  var progress = Progress()
+  progress.record_drive("High Street", word_list.words().list().map(word => "{word}"), false)
+  tab = open_game()
+  tab.click("Seed album")
+  expect tab.has_text(css("dialog"), " {progress.album.size.with_commas()} ")
 }
 
 test "each real word is kept once, with the newest first, and weeds aren't kept" {
