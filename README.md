@@ -24,6 +24,7 @@ It's a web page of HTML and SVG, written in Stet. Stet's pages are experimental,
 - Where a wide window needs two rows for the words, they're shared evenly.
 - A poster's clue points to one solution, and every street in the town has at least one other. Winning with no clues earns first prize, with one or two second, and with more third. The first win settles it.
 - The street's nameplate lists the town, and no street is locked. Every plant goes in the seed album as it comes up, and a street is won as soon as a listed word has come up on every poster. All of this is kept in the browser, whose tabs share each street's drum.
+- The empty album says how many packets there are to collect, which is the number of listed words that aren't coarse.
 - If the saved progress can't be read, even for one bad field, the game starts afresh and says so above the picture, until the player dismisses that or leaves the page. The next save keeps the old text under "progress.unread". Until then, each visit shows the message again. A page that's already open keeps the progress that it has, so it shows no message.
 - Progress may not outlast a browser's crash, which can lose the last minute of saves. If two tabs save in the same instant, one of those saves may be lost.
 
@@ -113,6 +114,7 @@ Packets and rosettes (harvest.stet, progress.stet, lane_progress.stet):
 - Seven lanes, among them the longest and the widest, are measured on both phones, with the longest messages. (lane_phone.tests) slow/every_lane.sh measures them all, and the gate doesn't run it.
 - Coarse weeds, their notices and the album are read back in the town and in lanes, and with an older save that has a coarse packet. Each of the 44 is printed in a lane, and the whole page is searched for it. (coarse.tests) The longest of those notices that a search found are measured on both phones. (lane_phone.tests)
 - Every listed word's Latin name is checked, as whole words, against the coarse words and a short list of obscene ones. (botany.tests) LAB's is read back in the street and the album, and from an older save. (album.tests)
+- The empty album's number is compared with the packets that printing the whole list leaves. (album.tests)
 - The lanes' list, where it opens, addresses, "Next lane" and "Best in show" are read back, as are a save from before the lanes, three tabs at once, and a list of 2,997 unfinished lanes with no network. (place.tests, lane_list.tests, lane_progress.tests) No test times a lane's opening. By hand, on a busy machine, the page loaded one in under 0.7 seconds and moved to another in under 0.2, even with every lane played, which is a save of 470 KB.
 - The turning of the steamroller's drum and of the dial is measured on the screen at every square of five streets, which have drums of each size and up to three drain covers. (roller.tests)
 - The whole town is won twice, first with its own answers, and then with a different drum in every street. (directory.tests)

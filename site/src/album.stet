@@ -24,8 +24,8 @@ pub view Album() {
       </header>
       if game.progress.album.is_empty() {
         <p>
-          "Every real word that you print leaves a packet here, even if the rest of its street is weeds. "
-          "The word list has {words.count.with_commas()} of them."
+          "Every real word that you print leaves a packet here, unless it's coarse, even if the "
+          "rest of its street is weeds. There are {words.growing_count.with_commas()} to collect."
         </p>
       } else {
         <Pages grown={game.progress.album.reversed()}/>

@@ -3,8 +3,6 @@
 const list: Str = embed "words.txt"
 const known = Set.of(list.words().list())
 
-pub const count = known.size
-
 pub fn is_word(text: Str) -> Bool { known.has(text) }
 
 const coarse: List<Text> = [
@@ -22,3 +20,5 @@ pub fn is_coarse(text: Str) -> Bool { coarse.has(text) }
 
 // Whether it comes up as a plant, and so leaves a packet.
 pub fn grows(text: Str) -> Bool { is_word(text) and not is_coarse(text) }
+
+pub const growing_count = known.count(word => grows(word))

@@ -1,6 +1,6 @@
 test "every entry is three to five capital letters, is listed once, and counts" {
   entries = list.words().list()
-  expect entries.size == count and count > 7000
+  expect entries.size == known.size and known.size > 7000
   for word in entries {
     expect 3 <= word.size <= 5 and word.bytes.all(letter => letter is 'A'..='Z')
     expect is_word(word)
