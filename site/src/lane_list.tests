@@ -78,7 +78,7 @@ test "on a phone, the sentence is brought into view under the last field" {
   expect sentence.y + sentence.height <= list.y + list.height - 5.0
 }
 
-fn is_in_list_view(tab: BrowserTab, selector: Str) -> Bool {
+pub fn is_in_list_view(tab: BrowserTab, selector: Str) -> Bool {
   (box, list) = (tab.bounding_box(css(selector)), tab.bounding_box(css("dialog")))
   list.y <= box.y and box.y + box.height <= list.y + list.height
 }
@@ -105,6 +105,26 @@ test "the list opens at the lanes while a lane is open, and at the top in the to
   tab.click(css("#directory"))
   expect is_in_list_view(tab, "dialog h2") and is_in_list_view(tab, "#street-0")
   expect not is_in_list_view(tab, "#lanes-heading")
+}
+
+test "in a lane, the list opens with Close in view, and it's still there at the list's end" {
+  set_time_limit(60s)
+  (width, height) = each((390, 800), (360, 640))
+  tab = open_game("/?lane=stiff-7")
+  tab.resize(width, height)
+  tab.click(css("#directory"))
+  close = "dialog > header button"
+  shown = [close, "#lanes-heading", "#lanes-gentle .fingerpost"]
+  expect shown.map(it => tab.texts(css(it))[0]) == ["Close", "Country lanes", "Gentle Lane 1"]
+  boxes = shown.map(it => tab.bounding_box(css(it)))
+  for i, box in boxes {
+    expect is_in_list_view(tab, shown[i]) and not boxes[..i].any(other => other.overlaps(box))
+  }
+
+  tab.scroll_by(css("dialog"), 0.0, 5000.0)
+  expect is_in_list_view(tab, "#lanes-stiff") and is_in_list_view(tab, close)
+  tab.tap("Close")
+  expect tab.count(css("dialog")) == 0 and nameplate(tab) == "Stiff Lane 7"
 }
 
 test "the Enter that opens a lane doesn't start a drive, and the next letter goes in its drum" {
