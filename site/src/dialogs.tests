@@ -1,0 +1,64 @@
+// What holds for both of the page's dialogs, the town's list and the album.
+import test_tabs { BrowserTab, css }
+import ./helpers { open_saved_game }
+import ./lane_list { is_in_list_view }
+
+with test_tabs
+
+const close = "dialog > header button"
+const openers: List<Text> = ["#directory", `[aria-label="Seed album"]`]
+const windows: List<(Int, Int)> = [(360, 640), (390, 800), (667, 375), (900, 500)]
+
+// Both dialogs are too long for each of those windows.
+fn open_long_dialog(opener: Str, width: Int, height: Int) -> BrowserTab {
+  album = List.filled(11, `"PEAS"`).join(",")
+  visits = List.filled_by(12, i => "\"Gentle Lane {i + 1}\":" + `{"clues":[0]}`).join(",")
+  tab = open_saved_game(
+    `{"street":"Stiff Lane 7","album":[` + album + `],"visits":{` + visits + `}}`
+  )
+  tab.set_reduced_motion(true)
+  tab.resize(width, height)
+  tab.click(css(opener))
+  tab
+}
+
+// Pointing fails if something else lies over that spot.
+fn expect_close_in_view(tab: BrowserTab) {
+  expect is_in_list_view(tab, close) and not tab.overflows_horizontally(css("dialog"))
+  tab.point_at(css(close), 10.0, 10.0)
+}
+
+test "wherever a dialog is scrolled to, Close is in view" {
+  set_time_limit(120s)
+  (width, height) = each(windows)
+  tab = open_long_dialog(each(openers), width, height)
+  expect_close_in_view(tab)
+  tab.scroll_by(css("dialog"), 0.0, -9000.0)
+  end = "dialog > :last-child"
+  expect not is_in_list_view(tab, end)
+  for distance in [60.0, 200.0, 500.0, 9000.0] {
+    tab.scroll_by(css("dialog"), 0.0, distance)
+    expect_close_in_view(tab)
+  }
+
+  tab.click("Close")
+  expect tab.count(css("dialog")) == 0
+}
+
+test "as the focus goes down a dialog and back up, both it and Close stay in view" {
+  set_time_limit(240s)
+  (width, height) = each(windows)
+  tab = open_long_dialog(each(openers), width, height)
+  controls = tab.count(css("dialog :is(button, input):enabled"))
+  tab.focus("Close")
+  for key in ["tab", "shift+tab"] {
+    for _ in 1..controls {
+      tab.press(key)
+      expect is_in_list_view(tab, ":focus") and is_in_list_view(tab, close)
+      expect tab.is_focused("Close")
+        or not tab.bounding_box(css(":focus")).overlaps(tab.bounding_box(css("dialog > header")))
+    }
+
+    expect tab.is_focused("Close") == (key == "shift+tab")
+  }
+}
