@@ -42,6 +42,7 @@ Beyond the town are three grades of lane, each numbered from 1 to 999. None is l
 - Each poster has two or three holes and a printed letter, and shares a slot with another poster. A drain cover lies alone between two posters. Every slot reaches a hole, and at most two reach only one.
 - The town's list shows how many lanes of each grade are won, offers the lowest that isn't, and takes a number. That's digits only, though spaces round them and zeros before them are ignored. Anything else gets a sentence about 1 to 999.
 - While a lane is open, the list opens at the lanes' section, with the focus on its heading. In the town, it opens at the top.
+- The list's header, with Close, stays in view wherever the list is scrolled to, and the focus never moves to anything underneath it. The album's does the same.
 - The list also offers every unfinished lane, by grade and then number. That's one that isn't won, and has a letter set or a clue read.
 - "Next lane" opens the next of the same grade that isn't won, going round from 999 to 1, or the notice says that there's none. "Best in show" has a button for the lanes.
 - An open lane's address names it, as in `/?lane=stiff-42`, and carries nothing else. In the town the address is plain, and the plain address resumes the last street or lane. So does the address of a lane that doesn't exist, with a message that lasts until it's dismissed or the player moves on. Moving about adds nothing to the browser's history.
@@ -116,6 +117,7 @@ Packets and rosettes (harvest.stet, progress.stet, lane_progress.stet):
 - Every listed word's Latin name is checked, as whole words, against the coarse words and a short list of obscene ones. (botany.tests) LAB's is read back in the street and the album, and from an older save. (album.tests)
 - The empty album's number is compared with the packets that printing the whole list leaves. (album.tests)
 - The lanes' list, where it opens, addresses, "Next lane" and "Best in show" are read back, as are a save from before the lanes, three tabs at once, and a list of 2,997 unfinished lanes with no network. (place.tests, lane_list.tests, lane_progress.tests) No test times a lane's opening. By hand, on a busy machine, the page loaded one in under 0.7 seconds and moved to another in under 0.2, even with every lane played, which is a save of 470 KB.
+- The list and the album are scrolled, and gone through with Tab and Shift+Tab, in four windows. Close and whatever has the focus must stay in view. (dialogs.tests)
 - The turning of the steamroller's drum and of the dial is measured on the screen at every square of five streets, which have drums of each size and up to three drain covers. (roller.tests)
 - The whole town is won twice, first with its own answers, and then with a different drum in every street. (directory.tests)
 - Other tests cover typing, clues, rosettes, the album, the weeds that the notice names, reloading, damaged saves, the focus, two tabs at once, a street that scrolls and a phone's screen either way round. Each slot's colour in style.css is tested for a contrast of 4.5:1 on white. The sounds are run, but nobody has listened to them.

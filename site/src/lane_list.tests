@@ -93,7 +93,7 @@ test "the list opens at the lanes while a lane is open, and at the top in the to
     tab.click(css("#directory"))
     expect is_in_list_view(tab, "#lanes-heading") and tab.is_focused(css("#lanes-heading"))
     expect is_in_list_view(tab, "#lanes-gentle .fingerpost") and offered(tab)[0] == "Gentle Lane 1"
-    expect not is_in_list_view(tab, "dialog h2")
+    expect not is_in_list_view(tab, "#street-0")
     tab.press("escape")
     expect tab.is_focused(css("#directory"))
     tab.reload()
@@ -114,8 +114,9 @@ test "in a lane, the list opens with Close in view, and it's still there at the 
   tab.resize(width, height)
   tab.click(css("#directory"))
   close = "dialog > header button"
-  shown = [close, "#lanes-heading", "#lanes-gentle .fingerpost"]
-  expect shown.map(it => tab.texts(css(it))[0]) == ["Close", "Country lanes", "Gentle Lane 1"]
+  shown = ["dialog > header", "#lanes-heading", "#lanes-gentle .fingerpost"]
+  expect shown[1..].map(it => tab.texts(css(it))[0]) == ["Country lanes", "Gentle Lane 1"]
+  expect tab.texts(css(close)) == ["Close"] and is_in_list_view(tab, close)
   boxes = shown.map(it => tab.bounding_box(css(it)))
   for i, box in boxes {
     expect is_in_list_view(tab, shown[i]) and not boxes[..i].any(other => other.overlaps(box))
