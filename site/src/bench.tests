@@ -1,6 +1,6 @@
 // The bench, with text of any size. test/large_text.sh runs these again with text of 24 pixels.
-import test_tabs { css }
-import ./helpers { drum_letters, open_game }
+import test_tabs { BoundingBox, BrowserTab, css }
+import ./helpers { drive_with, drum_letters, open_game, open_saved_game, visit_street }
 
 with test_tabs
 
@@ -16,4 +16,67 @@ test "each key types its own letter, and none starts a drive" {
     expect drum_letters(tab).starts_with(letters.utf8_lossy())
     expect tab.is_visible("Pull the whistle")
   }
+}
+
+// The slots are round, or else in a row, so two may overlap at their boxes' corners and not meet.
+fn do_slots_meet(a: BoundingBox, b: BoundingBox) -> Bool {
+  (across, down) = (a.x - b.x, a.y - b.y)
+  (across * across + down * down).sqrt() < a.width
+}
+
+fn expect_nothing_covered(tab: BrowserTab) {
+  slots = tab.bounding_boxes(css(".spoke button"))
+  others = tab.bounding_boxes(css(".bench button:not(.spoke *)"))
+  for i, slot in slots {
+    expect not slots[..i].any(other => do_slots_meet(slot, other))
+  }
+
+  for i, box in others {
+    expect not (slots + others[..i]).any(other => other.overlaps(box))
+  }
+
+  expect (slots + others).all(box => box.x >= 0.0 and box.width >= 24.0 and box.height >= 24.0)
+
+  // The whistle's label takes its clicks too, so it mustn't stick out.
+  expect not tab.overflows_horizontally(css(".whistle"))
+  expect not tab.overflows_horizontally(css("html"))
+}
+
+fn expect_nothing_covered_at_any_width(tab: BrowserTab) {
+  tab.set_reduced_motion(true)
+
+  // The first height makes the window upright, and the second turns it sideways.
+  for height in [1500, 350] {
+    for width in 360..=1440 by 30 {
+      tab.resize(width, height)
+      expect_nothing_covered(tab)
+    }
+  }
+}
+
+test "in a window of any width, nothing on the first street's bench covers anything else" {
+  set_time_limit(120s)
+  expect_nothing_covered_at_any_width(open_game())
+}
+
+test "nor does it with the widest letters in ten slots, some clues open and a large album" {
+  set_time_limit(120s)
+  album = List.filled(1000, `"PEAS"`).join(",")
+  tab = open_saved_game(
+    `{"street":"The Grand Avenue","album":[`
+      + album
+      + `],"visits":{`
+      + `"The Grand Avenue":{"letters":"WWWWWWWWWW","clues":[0,2,3]}}}`
+  )
+  expect drum_letters(tab) == "WWWWWWWWWW"
+  expect_nothing_covered_at_any_width(tab)
+}
+
+test "nor does it with nine slots, in a street that's won and has a button for the next" {
+  set_time_limit(120s)
+  tab = open_game()
+  visit_street(tab, 11)
+  drive_with(tab, "PYSORNPLE")
+  expect tab.is_visible("Next street")
+  expect_nothing_covered_at_any_width(tab)
 }
