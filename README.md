@@ -4,11 +4,12 @@ A word puzzle with a steamroller. Posters for the flower show lie end to end alo
 
 It's a web page of HTML and SVG, written in Stet. Stet's pages are experimental, and this one has only been tried in Chromium.
 
-    stet run --watch       # serves the page
-    stet test              # needs Node 22.15 or later, and Chromium
-    stet test --scripts    # also reads the lit holes' pixels
+    stet run --watch          # serves the page
+    stet test                 # needs Node 22.15 or later, and Chromium
+    stet test --scripts       # also reads the lit holes' pixels, and tries large text
     stet prove
-    slow/every_lane.sh     # measures every lane on both phones, in about 13 minutes
+    slow/every_lane.sh        # measures every lane on both phones, in about 13 minutes
+    slow/every_text_size.sh   # tries each size of text from 17 to 24 pixels, in about 6 minutes
 
 ## How to play
 
@@ -20,7 +21,8 @@ It's a web page of HTML and SVG, written in Stet. Stet's pages are experimental,
 - A poster whose word is coarse still shows what was printed. It comes up as a weed labelled "Common Blushwort", and leaves no packet, though a packet from an older save stays. The notice doesn't name it. Once the drive is over, and for as long as such a weed is up, the notice says "Mind your language, please." once, after "Weeds!" and any names.
 - A drum whose words are all listed wins, even if one is coarse. The notice then goes on to say that the lane "is won all the same". 41 drums, in 30 lanes, win like that, such as BACOOO in Gentle Lane 58, and none in the town. A coarse word that isn't listed never helps to win.
 - A plant's Latin name is made from its word, as in "Poppia", and isn't saved. LAB's is "Labradoria magnifica", since the usual ending would make it obscene.
-- On an upright phone the drum is a strip of slots, and Clear is beside the whistle. With no clues open, a whole street fits 390 by 800, and all but its picture fits 360 by 640. The whistle brings the picture into view. Slots, holes and keys take a touch over at least 24 pixels each way, which for a hole in the picture is a little more than its outline.
+- On an upright phone the drum is a strip of slots, and Clear is beside the whistle. At the ordinary text size, and with no clues open, a whole street fits 390 by 800, and all but its picture fits 360 by 640. The whistle brings the picture into view. Slots, holes and keys take a touch over at least 24 pixels each way, which for a hole in the picture is a little more than its outline.
+- The layout goes by how wide the window is for the browser's text, so larger text gets a narrower window's layout, and the page may then scroll up and down.
 - Where a wide window needs two rows for the words, they're shared evenly.
 - A poster's clue points to one solution, and every street in the town has at least one other. Winning with no clues earns first prize, with one or two second, and with more third. The first win settles it.
 - The street's nameplate lists the town, and no street is locked. Every plant goes in the seed album as it comes up, and a street is won as soon as a listed word has come up on every poster. All of this is kept in the browser, whose tabs share each street's drum.
@@ -56,6 +58,7 @@ Beyond the town are three grades of lane, each numbered from 1 to 999. None is l
 - A save that could once be read keeps all its letters, clues, rosettes and packets.
 - A drum that could once win a street still wins it, so words are only ever added to the list.
 - Neither the notice nor a weed's label ever repeats a coarse word.
+- With text of 16 to 24 pixels, in a window at least 360 wide, every key types its own letter, and no key, slot, hole or button on the bench covers another.
 - Every word that isn't coarse comes up as a plant if it's listed, and as a weed if it isn't.
 - Every lane is won by the everyday words that its clues point to.
 - A grade and number always give the same posters, drain covers and answer, for everyone, whatever they've played and whatever words the game learns later.
@@ -117,6 +120,7 @@ Packets and rosettes (harvest.stet, progress.stet, lane_progress.stet):
 - Every listed word's Latin name is checked, as whole words, against the coarse words and a short list of obscene ones. (botany.tests) LAB's is read back in the street and the album, and from an older save. (album.tests)
 - The empty album's number is compared with the packets that printing the whole list leaves. (album.tests)
 - The lanes' list, where it opens, addresses, "Next lane" and "Best in show" are read back, as are a save from before the lanes, three tabs at once, and a list of 2,997 unfinished lanes with no network. (place.tests, lane_list.tests, lane_progress.tests) No test times a lane's opening. By hand, on a busy machine, the page loaded one in under 0.7 seconds and moved to another in under 0.2, even with every lane played, which is a save of 470 KB.
+- Every key is clicked in five windows, in a street and a lane. Three streets' benches are measured at every 30 pixels of width from 360 to 1440, upright and sideways, for anything that's covered or off the side. (bench.tests) test/large_text.sh repeats the clicks and one bench with text of 24 pixels. slow/every_text_size.sh repeats it all at each size from 17 to 24, with the dialogs' tests at 20 and 24, and the gate doesn't run it.
 - The list and the album are scrolled, and gone through with Tab and Shift+Tab, in four windows. Close and whatever has the focus must stay in view. (dialogs.tests)
 - The turning of the steamroller's drum and of the dial is measured on the screen at every square of five streets, which have drums of each size and up to three drain covers. (roller.tests)
 - The whole town is won twice, first with its own answers, and then with a different drum in every street. (directory.tests)

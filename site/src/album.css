@@ -8,7 +8,7 @@
 }
 
 /* This leaves room for a tally of four figures beside the longest nameplate. */
-@media (width < 560px) {
+@media (width < 35em) {
   button.tool { padding-inline: 0 }
 }
 

@@ -1,4 +1,4 @@
-// The bench, with text of any size. test/large_text.sh runs these again with text of 24 pixels.
+// The bench, with text of any size. test/large_text.sh and slow/every_text_size.sh make it larger.
 import test_tabs { BoundingBox, BrowserTab, css }
 import ./helpers { drive_with, drum_letters, open_game, open_saved_game, visit_street }
 

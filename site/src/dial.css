@@ -67,7 +67,7 @@ small {
 
 /* On an upright phone the drum is unrolled into a strip. Clear goes in the bench's corner, where a
    finger that misses a slot won't hit it. */
-@media (width < 560px) {
+@media (width < 35em) {
   .dial {
     position: static;
     display: flex;
@@ -81,7 +81,7 @@ small {
     box-shadow: none;
   }
 
-  .spoke { position: static; flex: 0 1 3rem; rotate: none }
+  .spoke { position: static; flex: 0 1 3rem; min-width: 0; rotate: none }
   .spoke::before { content: none }
 
   .spoke button {
@@ -92,7 +92,7 @@ small {
     height: 2.25rem;
     border-width: 2px 2px 0;
     border-radius: 5px;
-    font-size: 1.1rem;
+    font-size: min(1.1rem, 5.5vw);
     translate: none;
     rotate: none;
   }

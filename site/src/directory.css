@@ -12,7 +12,7 @@
   white-space: nowrap;
 }
 
-@media (width < 860px) {
+@media (width < 53.75em) {
   #directory { gap: 0.3rem; margin-right: auto; padding-inline: 0.5rem }
 }
 
@@ -23,7 +23,7 @@ small { display: block; color: var(--red); font-size: 0.85rem }
 
 .streets {
   display: grid;
-  grid-template-columns: repeat(auto-fill, minmax(14.5rem, 1fr));
+  grid-template-columns: repeat(auto-fill, minmax(min(14.5rem, 100%), 1fr));
   gap: 0.6rem;
 }
 
@@ -31,6 +31,9 @@ small { display: block; color: var(--red); font-size: 0.85rem }
 .pin { flex: none; width: 2.1rem }
 .terms { margin-top: 1rem; font-size: 0.95rem; font-style: italic; text-align: center }
 
-@media (width < 560px) {
-  #directory { height: 2.25rem; padding-block: 0 }
+@media (width < 35em) {
+  #directory { max-width: 100%; min-height: 2.25rem; padding-block: 0 }
+
+  /* With large text, a long name needs two lines. */
+  #directory b, .streets .nameplate { white-space: normal }
 }

@@ -19,7 +19,7 @@ button:active { translate: 0 2px; box-shadow: none }
   button:hover { background: var(--paper) }
 }
 
-@media (width < 560px) {
+@media (width < 35em) {
   .keyboard { gap: 5px }
   button { min-height: 2.125rem }
 }

@@ -5,7 +5,7 @@ small { color: var(--red); font-size: 0.85rem; font-weight: normal }
 
 .grades, .unfinished {
   display: grid;
-  grid-template-columns: repeat(auto-fill, minmax(14.5rem, 1fr));
+  grid-template-columns: repeat(auto-fill, minmax(min(14.5rem, 100%), 1fr));
   gap: 0.6rem;
 }
 
