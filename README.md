@@ -128,7 +128,7 @@ Packets and rosettes (harvest.stet, progress.stet, lane_progress.stet):
 
 The word list, site/src/words.txt, has about 8,000 words of three to five letters, with plurals and both British and American spellings. It was written for this game and not taken from a dictionary, so it will lack some rarer words. To add one, put it anywhere in the file in capitals. The coarse words are named in words.stet. Twelve have to stay in the list, and the rest out of it.
 
-The lanes are in site/src/lanes, a line each, and ship with the page. **Never edit, reorder or remake them,** since saves and links depend on them. tools/lane_maker found them, and is kept for the record and for any new grade. None had more than 12 winning drums, which leaves the word list room to grow before country.tests finds one with over 20. The stock, site/src/stock.txt, has 676 words. A clue can be reworded, but a word that a lane uses has to stay.
+The lanes are in site/src/lanes, a line each, and ship with the page. **Never edit, reorder or remake them,** whatever an answer happens to spell along the drum, since saves and links depend on them. tools/lane_maker found them, and is kept for the record and for any new grade. None had more than 12 winning drums, which leaves the word list room to grow before country.tests finds one with over 20. The stock, site/src/stock.txt, has 676 words. A clue can be reworded, but a word that a lane uses has to stay.
 
 ## The code, in site/src
 

@@ -91,11 +91,11 @@ test "at 390 by 800, Stiff Lane 7 is all in view with a coarse weed up" {
   expect_in_view(tab, "main, #scene, .notice, {controls}", 390, 800)
 }
 
-// The first two name five wide weeds and ask for a full drum. The third names six, and the last
+// The first three name five wide weeds and ask for a full drum. The fourth names six, and the last
 // wins.
 const longest_coarse_notices: List<(Text, Int, Text)> = [
-  ("Stiff", 380, "MMMMMMO_BM"), ("Stiff", 718, "_WWWWWWAMN"), ("Stiff", 380, "WWWWWWOWBW"),
-  ("Stiff", 904, "BLOBEPEZRA"),
+  ("Stiff", 380, "MMMMMMO_BM"), ("Stiff", 718, "_WWWWWWAMN"), ("Stiff", 960, "OWWWWWWWC_"),
+  ("Stiff", 380, "WWWWWWOWBW"), ("Stiff", 904, "BLOBEPEZRA"),
 ]
 
 test "the longest notices about language fit both phones" {
