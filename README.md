@@ -22,7 +22,7 @@ It's a web page of HTML and SVG, written in Stet. Stet's pages are experimental,
 - A drum whose words are all listed wins, even if one is coarse. The notice then goes on to say that the lane "is won all the same". 41 drums, in 30 lanes, win like that, such as BACOOO in Gentle Lane 58, and none in the town. A coarse word that isn't listed never helps to win.
 - A plant's Latin name is made from its word, as in "Poppia", and isn't saved. LAB's is "Labradoria magnifica", since the usual ending would make it obscene.
 - On an upright phone the drum is a strip of slots, and Clear is beside the whistle. At the ordinary text size, and with no clues open, a whole street fits 390 by 800, and all but its picture fits 360 by 640. The whistle brings the picture into view. Slots, holes and keys take a touch over at least 24 pixels each way, which for a hole in the picture is a little more than its outline.
-- The layout goes by how wide the window is for the browser's text, so larger text gets a narrower window's layout, and the page may then scroll up and down.
+- Text that's larger than the ordinary 16 pixels gets a narrower window's layout, and the page may then scroll up and down.
 - Where a wide window needs two rows for the words, they're shared evenly.
 - A poster's clue points to one solution, and every street in the town has at least one other. Winning with no clues earns first prize, with one or two second, and with more third. The first win settles it.
 - The street's nameplate lists the town, and no street is locked. Every plant goes in the seed album as it comes up, and a street is won as soon as a listed word has come up on every poster. All of this is kept in the browser, whose tabs share each street's drum.

@@ -63,7 +63,7 @@ dialog > header {
 dialog > header h2 { flex: none; margin: 0; font-size: 1.5rem; font-style: italic }
 dialog > header p { flex: 1; margin: 0 }
 
-@media (width < 35em) {
+@media (width < max(560px, 35em)) {
   dialog { scroll-padding-top: 7rem }
   dialog > header h2 { flex: 1 }
   dialog > header p { flex-basis: 100%; order: 1 }

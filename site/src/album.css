@@ -8,7 +8,7 @@
 }
 
 /* This leaves room for a tally of four figures beside the longest nameplate. */
-@media (width < 35em) {
+@media (width < max(560px, 35em)) {
   button.tool { padding-inline: 0 }
 }
 

@@ -67,7 +67,7 @@ small {
 
 /* On an upright phone the drum is unrolled into a strip. Clear goes in the bench's corner, where a
    finger that misses a slot won't hit it. */
-@media (width < 35em) {
+@media (width < max(560px, 35em)) {
   .dial {
     position: static;
     display: flex;

@@ -12,7 +12,7 @@
   white-space: nowrap;
 }
 
-@media (width < 53.75em) {
+@media (width < max(860px, 53.75em)) {
   #directory { gap: 0.3rem; margin-right: auto; padding-inline: 0.5rem }
 }
 
@@ -31,7 +31,7 @@ small { display: block; color: var(--red); font-size: 0.85rem }
 .pin { flex: none; width: 2.1rem }
 .terms { margin-top: 1rem; font-size: 0.95rem; font-style: italic; text-align: center }
 
-@media (width < 35em) {
+@media (width < max(560px, 35em)) {
   #directory { max-width: 100%; min-height: 2.25rem; padding-block: 0 }
 
   /* With large text, a long name needs two lines. */

@@ -19,7 +19,7 @@ button:active { translate: 0 2px; box-shadow: none }
   button:hover { background: var(--paper) }
 }
 
-@media (width < 35em) {
+@media (width < max(560px, 35em)) {
   .keyboard { gap: 5px }
   button { min-height: 2.125rem }
 }

@@ -9,6 +9,6 @@
 
 p { margin: 0; font-style: italic; line-height: 1.25; text-align: center; text-wrap: balance }
 
-@media (width < 35em) {
+@media (width < max(560px, 35em)) {
   .notice { min-height: 2.5rem; font-size: 0.9rem }
 }

@@ -10,7 +10,7 @@
 svg { display: block; width: 100%; min-width: var(--least-width); max-width: none; height: 100% }
 
 /* On an upright phone, the street may have to be smaller still to fit its height. */
-@media (width < 35em) {
+@media (width < max(560px, 35em)) {
   svg { min-width: min(var(--least-width), 100cqh * var(--aspect)) }
 }
 

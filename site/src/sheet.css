@@ -1,7 +1,7 @@
 .desk { display: flex; grid-area: sheet; justify-content: center }
 
 /* The desk spans the whistle's column too. Given room, this centres the sheet over the keys. */
-@media (width >= 53.75em) {
+@media (width >= max(860px, 53.75em)) {
   .desk::after { content: ""; flex: 1; max-width: 10rem }
 }
 
@@ -78,7 +78,7 @@ b {
 }
 
 /* Three words fit in a row of an upright phone. */
-@media (width < 35em) {
+@media (width < max(560px, 35em)) {
   .sheet, li { margin-block: 0 }
   .word { gap: 1px; padding: 3px }
   b { min-width: 0.95rem; height: 1.5rem; font-size: 1.05rem; line-height: 1.7rem }

@@ -34,7 +34,7 @@ span {
 .pulled .cord { translate: 5px 17px }
 .pulled .steam { opacity: 1 }
 
-@media (width < 35em) {
+@media (width < max(560px, 35em)) {
   .whistle { display: flex; align-items: end; gap: 0.5rem; width: 100% }
   svg { width: auto; height: 2.5rem }
   span { flex: 1; max-width: none; padding: 0; line-height: 2.125rem }
