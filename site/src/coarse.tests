@@ -1,8 +1,8 @@
 // Coarse words, as the page shows them.
 import test_tabs { BrowserTab, css, role, wait }
-import ./country { all_lanes, drum_for }
+import ./coarse_list { coarse_words }
 import ./helpers { drive_with, open_game, open_saved_game, visit_lane, visit_street }
-import ./words { coarse_words }
+import ./solver { all_lanes, drum_for }
 
 with test_tabs
 

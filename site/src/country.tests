@@ -1,19 +1,14 @@
 // Every one of the lanes is held to each rule. These tests look at the street that the game is
-// given, and work out slots and solutions for themselves.
+// given, and take its solutions from solver.tests and not from the game.
 import codec
 import sha256
 import ./attempt { Attempt }
 import ./drum { Drum }
 import ./harvest { harvest }
 import ./progress { Progress }
+import ./solver { all_lanes, drawn, winning_drums, with_word, words_by_pattern }
 import ./town
 import ./words
-
-const word_list: Str = embed "words.txt"
-
-pub fn all_lanes(grade: Grade) -> List<Street> {
-  List.filled_by(999, i => street_of(Lane { grade, number: i + 1 }))
-}
 
 // The words that a street's clues point to, found from the clues alone.
 fn clued_words(street: Street, by_clue: Map<Text, Text>) -> List<Text> {
@@ -22,43 +17,6 @@ fn clued_words(street: Street, by_clue: Map<Text, Text>) -> List<Text> {
 
 fn words_by_clue() -> Map<Text, Text> {
   Map.of(stock.words, word => (stock.clue_for(word), copy word))
-}
-
-// A street's squares as text, with _ for a hole and # for a drain cover.
-fn drawn(street: Street) -> Text {
-  street.road.squares
-    .map(square => match square {
-      :printed(letter) => "{Char(letter)}"
-      :hole => "_"
-      :drain => "#"
-    })
-    .join("")
-}
-
-// The drum with this word's missing letters set in it, or none if a slot has another letter.
-fn with_word(letters: [u8], squares: Str, start: Int, word: Str) -> List<u8>? {
-  var set: List<u8> = letters
-  for at, letter in word.bytes {
-    if squares[start + at] != '_' { continue }
-    slot = (start + at) % letters.size
-    if set[slot] != '_' and set[slot] != letter { return none }
-    set[slot] = letter
-  }
-
-  set
-}
-
-// A drum that prints this word somewhere in the street, with its other slots empty.
-pub fn drum_for(street: Street, word: Str) -> Text? {
-  squares = drawn(street)
-  empty = List.filled(street.road.drum_size, u8('_'))
-  for poster in street.posters {
-    if poster.end - poster.start != word.size { continue }
-    letters = (with_word(empty, squares, poster.start, word) else continue).utf8_lossy()
-    if street.words(Drum.spelled(letters, letters.size)).has(word) { return letters }
-  }
-
-  none
 }
 
 test "Stiff Lane 42 has its name, its squares and its clues" {
@@ -136,49 +94,6 @@ test "no answer has a word twice, no two have the same words, and the first 50 v
   }
 
   expect answers.size == 3 * 999
-}
-
-// Every listed word, under each way of writing it with holes, such as "P_A_".
-fn words_by_pattern() -> Map<Text, List<Text>> {
-  var patterns = Map<Text, List<Text>>()
-  for word in word_list.words() {
-    for holes in 0..1 << word.size {
-      var pattern = ""
-      for at, letter in word.bytes {
-        pattern.push_char(if (holes >> at) & 1 == 1 { '_' } else { Char(letter) })
-      }
-
-      patterns.get_or_insert(pattern, []).push(word)
-    }
-  }
-
-  patterns
-}
-
-fn winning_drums(street: Street, patterns: Map<Text, List<Text>>) -> List<Text> {
-  squares = drawn(street)
-  var drums: List<List<u8>> = [List.filled(street.road.drum_size, u8('_'))]
-  for poster in street.posters {
-    drums = drums.flat_map(letters => {
-      var pattern = ""
-      for position in poster.start..poster.end {
-        pattern.push_char(
-          Char(
-            if squares[position] == '_' {
-              letters[position % letters.size]
-            } else {
-              squares[position]
-            }
-          )
-        )
-      }
-
-      fitting = patterns.get(pattern) else return []
-      fitting.filter_map(word => with_word(letters, squares, poster.start, word))
-    })
-  }
-
-  drums.map(letters => letters.utf8_lossy())
 }
 
 test "at least one drum wins each lane, and at most 20" {

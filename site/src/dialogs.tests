@@ -1,7 +1,6 @@
 // What holds for both of the page's dialogs, the town's list and the album.
 import test_tabs { BrowserTab, css }
-import ./helpers { open_saved_game }
-import ./lane_list { is_in_list_view }
+import ./helpers { is_in_dialog_view, open_saved_game }
 
 with test_tabs
 
@@ -24,7 +23,7 @@ fn open_long_dialog(opener: Str, width: Int, height: Int) -> BrowserTab {
 
 // Pointing fails if something else lies over that spot.
 fn expect_close_in_view(tab: BrowserTab) {
-  expect is_in_list_view(tab, close) and not tab.overflows_horizontally(css("dialog"))
+  expect is_in_dialog_view(tab, close) and not tab.overflows_horizontally(css("dialog"))
   tab.point_at(css(close), 10.0, 10.0)
 }
 
@@ -35,7 +34,7 @@ test "wherever a dialog is scrolled to, Close is in view" {
   expect_close_in_view(tab)
   tab.scroll_by(css("dialog"), 0.0, -9000.0)
   end = "dialog > :last-child"
-  expect not is_in_list_view(tab, end)
+  expect not is_in_dialog_view(tab, end)
   for distance in [60.0, 200.0, 500.0, 9000.0] {
     tab.scroll_by(css("dialog"), 0.0, distance)
     expect_close_in_view(tab)
@@ -62,7 +61,7 @@ test "as the focus goes down a dialog and back up, both it and Close stay in vie
   for key in ["tab", "shift+tab"] {
     for _ in 1..controls {
       tab.press(key)
-      expect is_in_list_view(tab, close)
+      expect is_in_dialog_view(tab, close)
       if not tab.is_focused("Close") { expect_focus_below_header(tab) }
     }
 

@@ -1,8 +1,8 @@
 // Measures every one of the lanes. That takes too long for the gate, so slow/every_lane.sh runs it.
 import test_tabs { browser_only }
-import ./helpers { nameplate, visit_lane }
-import ./lane_phone { expect_fits_small_phone }
-import ./phone { controls, expect_finger_sized, expect_in_view, open_phone }
+import ./helpers {
+  expect_fits_large_phone, expect_fits_small_phone, nameplate, open_phone, visit_lane,
+}
 
 with test_tabs
 
@@ -13,8 +13,7 @@ fn expect_lanes_fit(grade: Str) {
     tab.resize(390, 800)
     visit_lane(tab, grade, number)
     expect nameplate(tab) == "{grade} Lane {number}"
-    expect_in_view(tab, "main, #scene, {controls}", 390, 800)
-    expect_finger_sized(tab)
+    expect_fits_large_phone(tab)
     tab.resize(360, 640)
     expect_fits_small_phone(tab)
   }

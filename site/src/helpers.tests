@@ -1,5 +1,7 @@
-// Steps and questions that the page's tests share.
-import test_tabs { BrowserTab, css, open_blank_tab, open_tab, wait }
+// What the page's tests share. A helper that only one file needs stays in that file.
+import test_tabs { BoundingBox, BrowserTab, css, open_blank_tab, open_tab, wait }
+
+// Opening the game
 
 // A whole drive takes less work at a low frame rate.
 pub fn open_game(address: Str = "/") -> BrowserTab {
@@ -16,6 +18,19 @@ pub fn open_saved_game(save: Str) -> BrowserTab {
   tab
 }
 
+pub fn open_phone(width: Int, height: Int, save: Str? = none) -> BrowserTab {
+  tab = open_blank_tab()
+  tab.add_touch_screen()
+  tab.store(:local, "progress", save)
+  tab.resize(width, height)
+  tab.visit("/")
+  tab.set_frame_rate(10)
+  tab.set_reduced_motion(true)
+  tab
+}
+
+// Playing
+
 pub fn drive_with(tab: BrowserTab, letters: Str) {
   tab.click("Clear the drum")
   type_letters(tab, letters)
@@ -31,14 +46,6 @@ pub fn type_letters(tab: BrowserTab, letters: Str) {
   }
 }
 
-fn with_blanks(letters: [Text]) -> Text {
-  letters.map(letter => if letter.is_empty() { "_" } else { copy letter }).join("")
-}
-
-pub fn drum_letters(tab: BrowserTab) -> Text { with_blanks(tab.texts(css(".dial b"))) }
-
-pub fn sheet_letters(tab: BrowserTab) -> Text { with_blanks(tab.texts(css(".sheet b"))) }
-
 // The streets are numbered from 1 here, as they are on the page.
 pub fn visit_street(tab: BrowserTab, number: Int) {
   tab.click(css("#directory"))
@@ -52,16 +59,76 @@ pub fn visit_lane(tab: BrowserTab, grade: Str, number: Int) {
   tab.press("enter")
 }
 
+// Saves
+
 // A save in which the streets and lanes with these names have been won.
 pub fn save_with_wins(names: [Text]) -> Text {
   visits = names.map(name => "\"{name}\":" + `{"prize":"first"}`)
   `{"visits":{` + visits.join(",") + `}}`
 }
 
+// Reading the page
+
+fn with_blanks(letters: [Text]) -> Text {
+  letters.map(letter => if letter.is_empty() { "_" } else { copy letter }).join("")
+}
+
+pub fn drum_letters(tab: BrowserTab) -> Text { with_blanks(tab.texts(css(".dial b"))) }
+
+pub fn sheet_letters(tab: BrowserTab) -> Text { with_blanks(tab.texts(css(".sheet b"))) }
+
 pub fn nameplate(tab: BrowserTab) -> Text { tab.texts(css("#directory b")).join("") }
+
+// Measuring the page
+
+pub const controls = ".word, .dial button, .keyboard button, .whistle"
 
 // How far across the window an element's middle is.
 pub fn middle(tab: BrowserTab, selector: Str) -> F64 {
   box = tab.bounding_box(css(selector))
   box.x + box.width / 2.0
+}
+
+pub fn is_in_dialog_view(tab: BrowserTab, selector: Str) -> Bool {
+  (box, dialog) = (tab.bounding_box(css(selector)), tab.bounding_box(css("dialog")))
+  dialog.y <= box.y and box.y + box.height <= dialog.y + dialog.height
+}
+
+pub fn expect_in_view(tab: BrowserTab, selectors: Str, width: Int, height: Int) {
+  for box in tab.bounding_boxes(css(selectors)) {
+    expect 0.0 <= box.x and box.x + box.width <= F64(width)
+
+    // The page scrolls by whole pixels.
+    expect 0.0 <= box.y.round() and (box.y + box.height).round() <= F64(height)
+  }
+}
+
+pub fn expect_no_overlaps(boxes: [BoundingBox]) {
+  for i, box in boxes { expect not boxes[..i].any(other => other.overlaps(box)) }
+}
+
+fn expect_finger_sized(tab: BrowserTab) {
+  for box in tab.bounding_boxes(css(".hole, {controls}")) {
+    expect box.width >= 24.0 and box.height >= 24.0
+  }
+}
+
+fn expect_parts_apart(tab: BrowserTab) {
+  expect_no_overlaps(tab.bounding_boxes(css("#scene, .notice, .clue, .warning-bar, {controls}")))
+}
+
+// At 390 by 800, the whole page is in view.
+pub fn expect_fits_large_phone(tab: BrowserTab) {
+  expect_in_view(tab, "main, #scene, {controls}", 390, 800)
+  expect_finger_sized(tab)
+  expect_parts_apart(tab)
+}
+
+// At 360 by 640, the controls are in view together once the page is scrolled to its end.
+pub fn expect_fits_small_phone(tab: BrowserTab) {
+  tab.scroll_by(css(".notice"), 0.0, 1000.0)
+  expect_in_view(tab, controls, 360, 640)
+  expect_finger_sized(tab)
+  expect_parts_apart(tab)
+  expect not tab.overflows_horizontally(css("html"))
 }

@@ -1,7 +1,7 @@
 import test_tabs { BrowserTab, css, role, wait }
 import ./helpers {
-  drive_with, drum_letters, nameplate, open_game, open_saved_game, save_with_wins, type_letters,
-  visit_lane,
+  drive_with, drum_letters, expect_no_overlaps, is_in_dialog_view, nameplate, open_game,
+  open_saved_game, save_with_wins, type_letters, visit_lane,
 }
 
 with test_tabs
@@ -78,11 +78,6 @@ test "on a phone, the sentence is brought into view under the last field" {
   expect sentence.y + sentence.height <= list.y + list.height - 5.0
 }
 
-pub fn is_in_list_view(tab: BrowserTab, selector: Str) -> Bool {
-  (box, list) = (tab.bounding_box(css(selector)), tab.bounding_box(css("dialog")))
-  list.y <= box.y and box.y + box.height <= list.y + list.height
-}
-
 test "the list opens at the lanes while a lane is open, and at the top in the town" {
   set_time_limit(120s)
   (width, height) = each((390, 800), (360, 640))
@@ -91,9 +86,10 @@ test "the list opens at the lanes while a lane is open, and at the top in the to
   visit_lane(tab, "Stiff", 7)
   for _ in 0..2 {
     tab.click(css("#directory"))
-    expect is_in_list_view(tab, "#lanes-heading") and tab.is_focused(css("#lanes-heading"))
-    expect is_in_list_view(tab, "#lanes-gentle .fingerpost") and offered(tab)[0] == "Gentle Lane 1"
-    expect not is_in_list_view(tab, "#street-0")
+    expect is_in_dialog_view(tab, "#lanes-heading") and tab.is_focused(css("#lanes-heading"))
+    expect is_in_dialog_view(tab, "#lanes-gentle .fingerpost")
+      and offered(tab)[0] == "Gentle Lane 1"
+    expect not is_in_dialog_view(tab, "#street-0")
     tab.press("escape")
     expect tab.is_focused(css("#directory"))
     tab.reload()
@@ -103,8 +99,8 @@ test "the list opens at the lanes while a lane is open, and at the top in the to
   tab.scroll_by(css("dialog"), 0.0, -5000.0)
   tab.click(css("#street-0"))
   tab.click(css("#directory"))
-  expect is_in_list_view(tab, "dialog h2") and is_in_list_view(tab, "#street-0")
-  expect not is_in_list_view(tab, "#lanes-heading")
+  expect is_in_dialog_view(tab, "dialog h2") and is_in_dialog_view(tab, "#street-0")
+  expect not is_in_dialog_view(tab, "#lanes-heading")
 }
 
 test "in a lane, the list opens with Close in view, and it's still there at the list's end" {
@@ -116,14 +112,12 @@ test "in a lane, the list opens with Close in view, and it's still there at the 
   close = "dialog > header button"
   shown = ["dialog > header", "#lanes-heading", "#lanes-gentle .fingerpost"]
   expect shown[1..].map(it => tab.texts(css(it))[0]) == ["Country lanes", "Gentle Lane 1"]
-  expect tab.texts(css(close)) == ["Close"] and is_in_list_view(tab, close)
-  boxes = shown.map(it => tab.bounding_box(css(it)))
-  for i, box in boxes {
-    expect is_in_list_view(tab, shown[i]) and not boxes[..i].any(other => other.overlaps(box))
-  }
+  expect tab.texts(css(close)) == ["Close"] and is_in_dialog_view(tab, close)
+  expect shown.all(it => is_in_dialog_view(tab, it))
+  expect_no_overlaps(shown.map(it => tab.bounding_box(css(it))))
 
   tab.scroll_by(css("dialog"), 0.0, 5000.0)
-  expect is_in_list_view(tab, "#lanes-stiff") and is_in_list_view(tab, close)
+  expect is_in_dialog_view(tab, "#lanes-stiff") and is_in_dialog_view(tab, close)
   tab.tap("Close")
   expect tab.count(css("dialog")) == 0 and nameplate(tab) == "Stiff Lane 7"
 }

@@ -1,20 +1,18 @@
 // The lanes, on an upright phone.
-import test_tabs { BrowserTab, css, role, wait }
-import ./country
-import ./helpers { drive_with, nameplate, save_with_wins, visit_lane, visit_street }
-import ./lane { Grade, Lane }
-import ./phone { controls, expect_finger_sized, expect_in_view, open_phone }
+import test_tabs { css, role, wait }
+import ./helpers {
+  controls, drive_with, expect_fits_large_phone, expect_fits_small_phone, expect_in_view, nameplate,
+  open_phone, save_with_wins, visit_lane, visit_street,
+}
 import ./plans { Plan }
+import ./solver { all_lanes }
 import ./town
 
 with test_tabs
 
 test "at 390 by 800, the longest Stiff lane is all in view, and each slot marks just its holes" {
   set_time_limit(300s)
-  lengths = List.filled_by(
-    999,
-    i => country.street_of(Lane { grade: :stiff, number: i + 1 }).road.squares.size,
-  )
+  lengths = all_lanes(:stiff).map(street => street.road.squares.size)
   expect lengths.max() == 38 and lengths.find(38) == 83 - 1
   plan = Plan { slots: 10, pieces: "012CH # B7NC0 # BL4C6 PA9D1 T34C6 # 89OU2 3I5S7" }
 
@@ -48,8 +46,7 @@ test "at 390 by 800, the lanes that are hardest to fit are all in view with the 
     before = tab.bounding_boxes(css(controls))
     for letters in ["W".repeat(slots - 1), "W".repeat(slots)] {
       drive_with(tab, letters)
-      expect_in_view(tab, "main, #scene, {controls}", 390, 800)
-      expect_finger_sized(tab)
+      expect_fits_large_phone(tab)
       expect tab.bounding_boxes(css(controls)) == before
     }
   }
@@ -61,13 +58,6 @@ test "at 390 by 800, the lanes that are hardest to fit are all in view with the 
   tab.visit("/?lane=stiff-1000")
   expect nameplate(tab) == "Stiff Lane 250" and tab.is_visible("There's no such lane.")
   expect_in_view(tab, "main, #scene, .notice button, {controls}", 390, 800)
-}
-
-pub fn expect_fits_small_phone(tab: BrowserTab) {
-  tab.scroll_by(css(".notice"), 0.0, 1000.0)
-  expect_in_view(tab, controls, 360, 640)
-  expect_finger_sized(tab)
-  expect not tab.overflows_horizontally(css("html"))
 }
 
 test "at 360 by 640, those lanes' controls share a screen, and the whistle shows the drive" {
@@ -107,8 +97,8 @@ test "the longest notices about language fit both phones" {
     before = tab.bounding_boxes(css(controls))
     drive_with(tab, letters)
     expect tab.has_text(role(:status), "Mind your language, please.")
-    expect_in_view(tab, "main, #scene, .notice > *, {controls}", 390, 800)
-    expect_finger_sized(tab)
+    expect_fits_large_phone(tab)
+    expect_in_view(tab, ".notice > *", 390, 800)
     expect tab.bounding_boxes(css(controls)) == before
 
     tab.resize(360, 640)

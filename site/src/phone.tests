@@ -1,31 +1,12 @@
 // The whole page, on an upright phone.
-import test_tabs { BrowserTab, css, open_blank_tab, wait }
-import ./helpers { drive_with, visit_street }
+import test_tabs { css, wait }
+import ./helpers {
+  controls, drive_with, expect_fits_large_phone, expect_fits_small_phone, expect_in_view,
+  open_phone, visit_street,
+}
 import ./plans { plans }
 
 with test_tabs
-
-pub const controls = ".word, .dial button, .keyboard button, .whistle"
-
-pub fn open_phone(width: Int, height: Int, save: Str? = none) -> BrowserTab {
-  tab = open_blank_tab()
-  tab.add_touch_screen()
-  tab.store(:local, "progress", save)
-  tab.resize(width, height)
-  tab.visit("/")
-  tab.set_frame_rate(10)
-  tab.set_reduced_motion(true)
-  tab
-}
-
-pub fn expect_in_view(tab: BrowserTab, selectors: Str, width: Int, height: Int) {
-  for box in tab.bounding_boxes(css(selectors)) {
-    expect 0.0 <= box.x and box.x + box.width <= F64(width)
-
-    // The page scrolls by whole pixels.
-    expect 0.0 <= box.y.round() and (box.y + box.height).round() <= F64(height)
-  }
-}
 
 test "at 390 by 800, The Grand Avenue is won by touch, and the page never scrolls" {
   set_time_limit(120s)
@@ -43,28 +24,17 @@ test "at 390 by 800, The Grand Avenue is won by touch, and the page never scroll
   expect tab.texts(css(".rosette text")) == ["1st"]
 }
 
-pub fn expect_finger_sized(tab: BrowserTab) {
-  for box in tab.bounding_boxes(css(".hole, {controls}")) {
-    expect box.width >= 24.0 and box.height >= 24.0
-  }
-
-  boxes = tab.bounding_boxes(css("#scene, .notice, .clue, .warning-bar, {controls}"))
-  for i, box in boxes { expect not boxes[..i].any(other => other.overlaps(box)) }
-}
-
 test "at 390 by 800, every street is all in view, even with the longest messages" {
   set_time_limit(180s)
   tab = open_phone(390, 800, save: each(none, some("compost")))
   for number, plan in plans {
     visit_street(tab, number + 1)
-    expect_in_view(tab, "main, #scene, {controls}", 390, 800)
-    expect_finger_sized(tab)
+    expect_fits_large_phone(tab)
     before = tab.bounding_boxes(css(controls))
 
     // This names nearly every word as a weed, and asks for a full drum too.
     drive_with(tab, "W".repeat(plan.slots - 1))
-    expect_in_view(tab, "main, #scene", 390, 800)
-    expect_finger_sized(tab)
+    expect_fits_large_phone(tab)
     expect tab.bounding_boxes(css(controls)) == before
   }
 
@@ -79,10 +49,7 @@ test "at 360 by 640, every street's controls share a screen, and the whistle sho
   tab = open_phone(360, 640)
   for number in 1..=plans.size {
     visit_street(tab, number)
-    tab.scroll_by(css(".notice"), 0.0, 1000.0)
-    expect_in_view(tab, controls, 360, 640)
-    expect_finger_sized(tab)
-    expect not tab.overflows_horizontally(css("html"))
+    expect_fits_small_phone(tab)
     tab.tap("Pull the whistle")
     wait(1s)
     expect_in_view(tab, "#scene, .drum", 360, 640)

@@ -4,7 +4,6 @@ import ./helpers {
   drive_with, drum_letters, nameplate, open_game, open_saved_game, sheet_letters, type_letters,
   visit_street,
 }
-
 import ./stock
 
 with test_tabs

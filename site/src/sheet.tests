@@ -5,7 +5,7 @@ import ./plans { plans }
 with test_tabs
 
 // How many words each row has, with the fewest first.
-pub fn row_sizes(tab: BrowserTab) -> List<Int> {
+fn row_sizes(tab: BrowserTab) -> List<Int> {
   var rows = Map<Text, Int>()
   for box in tab.bounding_boxes(css(".word")) { rows.get_or_insert(box.y.to_fixed(0), 0) += 1 }
   rows.values().sorted()

@@ -1,3 +1,5 @@
+import ./coarse_list { coarse_words }
+
 test "every entry is three to five capital letters, is listed once, and counts" {
   entries = list.words().list()
   expect entries.size == known.size and known.size > 7000
@@ -46,16 +48,6 @@ test "nonsense, parts of words and words with blanks don't count" {
 test "just twelve coarse words are listed, and every other listed word grows" {
   expect list.words().list().filter(word => not grows(word)).sorted().join(" ")
     == "BOOB BOOBS DAMN DAMNS FART FARTS MORON PIMP PIMPS SEXY SHAG SHAGS"
-}
-
-// These are written out in full, so that one slip can't change both them and the game's own.
-pub fn coarse_words() -> List<Text> {
-  text = """
-    BOOB BOOBS DAMN DAMNS FART FARTS MORON PIMP PIMPS SEXY SHAG SHAGS
-    ARSE ARSES BITCH COON COONS CRAP CRAPS CUNT CUNTS FUCK FUCKS GOOK GOOKS PAKI PAKIS PISS PISSS
-    PORN PORNS SHIT SHITS SLUT SLUTS TURD TURDS TWAT TWATS WANK WANKS WHORE WOG WOGS
-    """
-  text.words().list().map(word => "{word}")
 }
 
 test "just those 44 words are coarse, and all but the twelve stay out of the list" {
