@@ -1,5 +1,8 @@
 import test_tabs { css }
-import ./helpers { drive_with, drum_letters, open_game, open_saved_game, visit_street }
+import ./helpers {
+  drive_with, drum_letters, expect_plants, open_game, open_saved_game, packets, packets_on_page,
+  plant_labels, rosettes, tally, visit_street, weed_labels,
+}
 import ./progress { Progress }
 
 with test_tabs
@@ -45,11 +48,10 @@ test "each real word is kept once, with the newest first, and weeds aren't kept"
   drive_with(tab, "LPEHOR")
   tab.reload()
   tab.click("Seed album")
-  expect tab.is_visible("13 varieties grown") and tab.texts(css(".tally")) == ["13"]
-  expect tab.texts(css("figcaption")).join(" ")
-    == "THORN HOLLY GRAPE LEEK LEMON GROW APPLE WORM PEAR PEAT"
+  expect tab.is_visible("13 varieties grown") and tally(tab) == "13"
+  expect packets_on_page(tab).join(" ") == "THORN HOLLY GRAPE LEEK LEMON GROW APPLE WORM PEAR PEAT"
   tab.click("Older")
-  expect tab.texts(css("figcaption")) == ["BASIL", "POPPY", "PEAS"]
+  expect packets_on_page(tab) == ["BASIL", "POPPY", "PEAS"]
   expect tab.is_visible("Page 2 of 2") and tab.is_disabled("Older")
 }
 
@@ -57,17 +59,17 @@ test "APPAL grows in Potting Lane, beside a weed that withholds the rosette" {
   tab = open_game()
   visit_street(tab, 2)
   drive_with(tab, "WALMRP")
-  expect tab.count(css("#scene .plant")) == 3 and tab.count(css(".rosette")) == 0
-  expect tab.texts(css(".weed .name")).map(name => "{name[..5]}") == ["ALMON"]
-  tab.click("Seed album")
-  expect tab.texts(css("figcaption")) == ["GROW", "APPAL", "WORM"]
+  expect_plants(tab, "WORM APPAL GROW")
+  expect rosettes(tab).is_empty()
+  expect weed_labels(tab) == ["Bog ALMONdock"]
+  expect packets(tab) == "GROW APPAL WORM"
 }
 
 test "an album that was edited by hand still shows every packet" {
   tab = open_game()
   tab.store(:local, "progress", `{"album":["PEAS","","I","ÉCLAT","PEAS"]}`)
   tab.click("Seed album")
-  expect tab.texts(css("figcaption")) == ["PEAS", "ÉCLAT", "I", "", "PEAS"]
+  expect packets_on_page(tab) == ["PEAS", "ÉCLAT", "I", "", "PEAS"]
   expect tab.count(css("dialog .plant")) == 5
 }
 
@@ -75,10 +77,10 @@ test "LAB has the same harmless name in the street and on its packet" {
   set_time_limit(60s)
   tab = open_game("/?lane=gentle-716")
   drive_with(tab, "LSBALL")
-  names = tab.texts(css("#scene .label text"))
+  names = plant_labels(tab)
   expect names.sorted()
     == ["Cabalia splendens", "Dellia magnifica", "Labradoria magnifica", "Stillia magnifica"]
-  expect tab.texts(css(".rosette text")) == ["1st"]
+  expect rosettes(tab) == ["1st"]
   tab.click("Seed album")
   expect tab.texts(css("dialog .label text")) == names.reversed()
 }
@@ -86,6 +88,6 @@ test "LAB has the same harmless name in the street and on its packet" {
 test "a packet of LAB that was saved earlier stays, and shows the harmless name" {
   tab = open_saved_game(`{"album":["LAB"]}`)
   tab.click("Seed album")
-  expect tab.texts(css("figcaption")) == ["LAB"]
+  expect packets_on_page(tab) == ["LAB"]
   expect tab.texts(css("dialog .label text")) == ["Labradoria magnifica"]
 }

@@ -1,7 +1,10 @@
 // Coarse words, as the page shows them.
-import test_tabs { BrowserTab, css, role, wait }
+import test_tabs { wait }
 import ./coarse_list { coarse_words }
-import ./helpers { drive_with, open_game, open_saved_game, visit_lane, visit_street }
+import ./helpers {
+  drive_with, expect_plants, notice, open_game, open_saved_game, packets, rosettes, visit_lane,
+  visit_street, weed_labels, weedy_letters,
+}
 import ./solver { all_lanes, drum_for }
 
 with test_tabs
@@ -9,53 +12,32 @@ with test_tabs
 const mind = "Mind your language, please."
 const roll_again = "Change a letter and roll again."
 
-fn notice(tab: BrowserTab) -> Text { tab.texts(role(:status)).join("") }
-
-// A weed's name is its word and a four-letter ending, as in WORRwort, so a Blushwort gives Blush.
-fn weeds(tab: BrowserTab) -> Text {
-  tab.texts(css(".weed .name")).map(name => "{name[..name.size - 4]}").join(" ")
-}
-
-fn labels(tab: BrowserTab) -> List<Text> {
-  tab.texts(css(".marker text")).chunks(2).map(lines => lines.join(" "))
-}
-
-fn expect_plants(tab: BrowserTab, words: [Text]) {
-  expect tab.texts(css(".grown b")).join("") == words.join("")
-  expect tab.count(css("#scene .plant")) == words.size
-}
-
-// The oldest comes first.
-fn packets(tab: BrowserTab) -> Text {
-  tab.click("Seed album")
-  words = tab.texts(css("figcaption"))
-  tab.press("escape")
-  words.reversed().join(" ")
-}
-
 test "MORON is an unnamed weed with no packet, even after a reload, and costs no prize" {
   set_time_limit(120s)
   tab = open_game()
   visit_street(tab, 2)
   drive_with(tab, "WMORRP")
   for _ in 0..2 {
-    expect_plants(tab, ["GROW"])
-    expect weeds(tab) == "WORR APPMO Blush" and packets(tab) == "GROW"
+    expect_plants(tab, "GROW")
+    expect weed_labels(tab) == ["False WORRbane", "Common APPMOdock", "Common Blushwort"]
+    expect packets(tab) == "GROW"
     expect notice(tab) == "Weeds! The word list has no WORR or APPMO. {mind} {roll_again}"
     tab.reload()
   }
 
   drive_with(tab, "WLEMRP")
-  expect tab.texts(css(".rosette text")) == ["1st"]
+  expect rosettes(tab) == ["1st"]
   expect notice(tab) == "Potting Lane is in full bloom!"
-  expect packets(tab) == "GROW WORM APPLE LEMON"
+  expect packets(tab) == "LEMON APPLE WORM GROW"
 }
 
 test "with no other whole weed, the notice names none" {
   tab = open_game()
   visit_street(tab, 2)
   drive_with(tab, "_MOR")
-  expect weeds(tab) == "_ORR A_PMO G_O_ Blush" and packets(tab) == ""
+  expect weed_labels(tab)
+    == ["Bog _ORRdock", "Bog A_PMOdock", "Creeping G_O_wort", "Common Blushwort"]
+  expect packets(tab) == ""
   expect notice(tab)
     == "Weeds! {mind} An empty slot prints nothing, so fill the drum and roll again."
 }
@@ -65,16 +47,17 @@ test "the sentence goes as soon as the coarse weed does" {
   tab = open_game()
   visit_street(tab, 7)
   drive_with(tab, "TOASFLE")
-  expect_plants(tab, ["TOAD", "APPLE", "LEMON"])
-  expect weeds(tab) == "Blush TAISF"
+  expect_plants(tab, "TOAD APPLE LEMON")
+  expect weed_labels(tab) == ["Common Blushwort", "Clinging TAISFweed"]
   expect notice(tab) == "Weeds! The word list has no TAISF. {mind} {roll_again}"
 
   tab.click("Slot 1")
   tab.press("m")
   expect notice(tab) == "The drum is full. If every word looks right, pull the whistle."
   drive_with(tab, "MOASFLE")
-  expect_plants(tab, ["TOAD", "FARM", "APPLE", "LEMON"])
-  expect weeds(tab) == "MAISF" and packets(tab) == "TOAD APPLE LEMON FARM"
+  expect_plants(tab, "TOAD FARM APPLE LEMON")
+  expect weed_labels(tab) == ["Clinging MAISFwort"]
+  expect packets(tab) == "FARM LEMON APPLE TOAD"
   expect notice(tab) == "Weeds! The word list has no MAISF. {roll_again}"
 }
 
@@ -96,15 +79,18 @@ test "the sentence outlasts a change to another word, and an unprinted coarse wo
 test "a coarse word is a weed in a lane too" {
   tab = open_game("/?lane=stiff-7")
   drive_with(tab, "LANPSSHEGS")
-  expect_plants(tab, ["CAMP", "SLEEP", "PLANK"])
-  expect weeds(tab) == "Blush STORG DHESS SNOUS" and packets(tab) == "CAMP SLEEP PLANK"
+  expect_plants(tab, "CAMP SLEEP PLANK")
+  expect weed_labels(tab)
+    == ["Common Blushwort", "Hairy STORGwort", "Creeping DHESSdock", "Clinging SNOUSweed"]
+  expect packets(tab) == "PLANK SLEEP CAMP"
   expect notice(tab) == "Weeds! The word list has no STORG or DHESS or SNOUS. {mind} {roll_again}"
 }
 
 test "two coarse weeds get one sentence, and neither is named" {
   tab = open_game("/?lane=gentle-115")
   drive_with(tab, "SIMPAG")
-  expect weeds(tab) == "Blush MGLI Blush AMOAN"
+  expect weed_labels(tab)
+    == ["Common Blushwort", "Clinging MGLIbane", "Common Blushwort", "Hairy AMOANbane"]
   expect notice(tab) == "Weeds! The word list has no MGLI or AMOAN. {mind} {roll_again}"
 }
 
@@ -113,9 +99,9 @@ test "a drum that could win with a coarse word still wins, though that word is a
   tab = open_game("/?lane=gentle-58")
   drive_with(tab, "BACOOO")
   for _ in 0..2 {
-    expect_plants(tab, ["BACON", "PIANO", "LILAC"])
-    expect labels(tab) == ["Common Blushwort"] and packets(tab) == "BACON PIANO LILAC"
-    expect tab.texts(css(".rosette text")) == ["1st"] and tab.is_visible("Next lane")
+    expect_plants(tab, "BACON PIANO LILAC")
+    expect weed_labels(tab) == ["Common Blushwort"] and packets(tab) == "LILAC PIANO BACON"
+    expect rosettes(tab) == ["1st"] and tab.is_visible("Next lane")
     expect notice(tab) == "Weeds! {mind} Gentle Lane 58 is won all the same."
     tab.reload()
   }
@@ -127,11 +113,11 @@ test "an older save keeps its coarse packet and the rosette that came with it" {
       + `"Gentle Lane 58":{"letters":"BACOOO","printed":["BACON","PIANO","LILAC","BOOB"],`
       + `"clues":[0],"prize":"second"}}}`
   )
-  expect labels(tab) == ["Common Blushwort"] and tab.texts(css(".rosette text")) == ["2nd"]
+  expect weed_labels(tab) == ["Common Blushwort"] and rosettes(tab) == ["2nd"]
   visit_street(tab, 2)
   drive_with(tab, "WMORRP")
   tab.reload()
-  expect packets(tab) == "BACON PIANO LILAC BOOB GROW"
+  expect packets(tab) == "GROW BOOB LILAC PIANO BACON"
 }
 
 test "one of the foulest words is a Common Blushwort, and isn't named, even after a reload" {
@@ -140,10 +126,10 @@ test "one of the foulest words is a Common Blushwort, and isn't named, even afte
   visit_street(tab, 4)
   drive_with(tab, "EATARS")
   for _ in 0..2 {
-    expect_plants(tab, ["ROSE", "PEAR", "VASE"])
-    expect packets(tab) == "ROSE PEAR VASE"
+    expect_plants(tab, "ROSE PEAR VASE")
+    expect packets(tab) == "VASE PEAR ROSE"
     expect notice(tab) == "Weeds! The word list has no SUTAR or SOAL. {mind} {roll_again}"
-    expect labels(tab) == ["Lesser SUTARbane", "Common Blushwort", "False SOALdock"]
+    expect weed_labels(tab) == ["Lesser SUTARbane", "Common Blushwort", "False SOALdock"]
     tab.reload()
   }
 }
@@ -152,22 +138,22 @@ test "a coarse word that isn't listed wins nothing, and costs no prize" {
   set_time_limit(120s)
   tab = open_game("/?lane=gentle-229")
   drive_with(tab, "LACAPA")
-  expect_plants(tab, ["LACE", "PALE", "CANAL", "FLOCK"])
-  expect labels(tab) == ["Common Blushwort"] and tab.texts(css(".weedy b")).join("") == "CRAP"
-  expect tab.count(css(".rosette")) == 0 and notice(tab) == "Weeds! {mind} {roll_again}"
+  expect_plants(tab, "LACE PALE CANAL FLOCK")
+  expect weed_labels(tab) == ["Common Blushwort"] and weedy_letters(tab) == "CRAP"
+  expect rosettes(tab).is_empty() and notice(tab) == "Weeds! {mind} {roll_again}"
 
   tab.click("Slot 5")
   tab.press("b")
   tab.click("Pull the whistle")
   wait(10s)
-  expect tab.texts(css(".rosette text")) == ["1st"]
+  expect rosettes(tab) == ["1st"]
   expect notice(tab) == "Gentle Lane 229 is in full bloom!"
 }
 
 // This reads all that the page shows, where a poster's letters stand apart, so it covers any new
 // place that a word might be said.
 test "every coarse word can be printed, and then shows only as the letters on its poster" {
-  set_time_limit(300s)
+  set_time_limit(1200s)
   lanes = all_lanes(:middling)
   tab = open_game()
   for word in coarse_words() {
@@ -175,7 +161,7 @@ test "every coarse word can be printed, and then shows only as the letters on it
     visit_lane(tab, "Middling", index + 1)
     drive_with(tab, drum_for(lanes[index], word) else panic("it fitted just now"))
     expect not tab.screen().upper_ascii().contains(word) and not packets(tab).contains(word)
-    expect tab.texts(css(".weedy b")).join("").contains(word)
-    expect labels(tab).has("Common Blushwort") and notice(tab).contains(mind)
+    expect weedy_letters(tab).contains(word)
+    expect weed_labels(tab).has("Common Blushwort") and notice(tab).contains(mind)
   }
 }

@@ -1,19 +1,22 @@
-import test_tabs { css, role, wait }
-import ./helpers { drive_with, drum_letters, open_game, type_letters, visit_street }
+import test_tabs { css, wait }
+import ./helpers {
+  clues_read, drive_with, drum_letters, expect_plants, nameplate, notice, open_game, packets,
+  rosettes, tally, type_letters, visit_street,
+}
 
 with test_tabs
 
 test "a street that's won gets a rosette, and leads on to the next" {
   tab = open_game()
   drive_with(tab, "PEYBAX")
-  expect not tab.is_visible("Next street") and tab.count(css(".rosette")) == 0
+  expect not tab.is_visible("Next street") and rosettes(tab).is_empty()
   drive_with(tab, "PEYBAR")
-  expect tab.count(css(".rosette")) == 1
+  expect rosettes(tab) == ["1st"]
   tab.click("Next street")
-  expect tab.texts(css("#directory b")) == ["Potting Lane"] and drum_letters(tab) == "______"
+  expect nameplate(tab) == "Potting Lane" and drum_letters(tab) == "______"
   tab.click(css("#directory"))
   expect tab.is_visible("1 of 12 streets in bloom")
-  expect tab.count(css(".rosette")) == 1 and tab.count(css("#street-0 .rosette")) == 1
+  expect rosettes(tab) == ["1st"] and rosettes(tab, within: "#street-0") == ["1st"]
   expect tab.texts(css("#street-11 small")) == ["10 letters, 3 drain covers"]
 }
 
@@ -23,11 +26,11 @@ test "each clue stays with its poster, even after a reload, and lowers the prize
   for poster in 2..2 + taken { tab.click("Clue for poster {poster}") }
   tab.reload()
   clues: List<Text> = ["Red flower of the cornfield", "The herb in pesto", "The partridge's tree"]
-  expect tab.texts(css(".clue p")) == clues[..taken]
+  expect clues_read(tab) == clues[..taken]
   drive_with(tab, "PEYBAR")
-  expect tab.texts(css(".rosette text")) == [prize]
+  expect rosettes(tab) == [prize]
   tab.click("Next street")
-  expect tab.count(css(".clue p")) == 0
+  expect clues_read(tab).is_empty()
 }
 
 test "a rosette outlasts any clues and weeds that come after it" {
@@ -36,7 +39,7 @@ test "a rosette outlasts any clues and weeds that come after it" {
   tab.click("Clue for poster 1")
   drive_with(tab, "XXXXXX")
   drive_with(tab, "PEYBAT")
-  expect tab.texts(css(".rosette text")) == ["1st"]
+  expect rosettes(tab) == ["1st"]
 }
 
 test "a reload keeps the street, each street's letters, and what has grown" {
@@ -72,7 +75,7 @@ test "a street is won once its last plant is up, without waiting for the steamro
   wait(5s)
   expect tab.count(css(".plant")) == 4 and tab.is_visible("Full steam!")
   if each(true, false) { tab.reload() } else { visit_street(tab, 1) }
-  expect tab.texts(css(".rosette text")) == ["1st"] and tab.texts(css(".tally")) == ["4"]
+  expect rosettes(tab) == ["1st"] and tally(tab) == "4"
 }
 
 test "a weed whose word has since joined the list earns its packet and the street's rosette" {
@@ -85,8 +88,8 @@ test "a weed whose word has since joined the list earns its packet and the stree
     is_heard: false,
   )
   tab.reload()
-  expect tab.has_text(role(:status), "High Street is in full bloom!")
-  expect tab.texts(css(".rosette text")) == ["1st"] and tab.texts(css(".tally")) == ["4"]
+  expect notice(tab).contains("High Street is in full bloom!")
+  expect rosettes(tab) == ["1st"] and tally(tab) == "4"
 }
 
 test "two tabs that win different streets at once keep both rosettes" {
@@ -100,7 +103,7 @@ test "two tabs that win different streets at once keep both rosettes" {
   second.press("enter")
   wait(8s)
   first.click("Next street")
-  expect first.texts(css("#directory b")) == ["Orchard Row"]
+  expect nameplate(first) == "Orchard Row"
   second.click(css("#directory"))
   expect second.is_visible("2 of 12 streets in bloom")
 }
@@ -111,9 +114,9 @@ test "the game can be played when its save is damaged and there's no room for an
   tab.reload()
   tab.set_storage_full(true)
   drive_with(tab, "PEYBAR")
-  expect tab.count(css(".rosette")) == 1
+  expect rosettes(tab) == ["1st"]
   tab.click("Next street")
-  expect tab.texts(css("#directory b")) == ["Potting Lane"]
+  expect nameplate(tab) == "Potting Lane"
 }
 
 test "what's done while there's no room to save is kept, and saved once there is" {
@@ -127,7 +130,7 @@ test "what's done while there's no room to save is kept, and saved once there is
   tab.click("Slot 6")
   tab.press("t")
   tab.reload()
-  expect drum_letters(tab) == "PEYBAT" and tab.texts(css(".tally")) == ["4"]
+  expect drum_letters(tab) == "PEYBAT" and tally(tab) == "4"
 }
 
 test "the whole town can be won" {
@@ -139,7 +142,7 @@ test "the whole town can be won" {
   }
 
   drive_with(tab, "FRENTHPOOS")
-  expect tab.has_text(role(:status), "Best in show!") and not tab.is_visible("Next street")
+  expect notice(tab).contains("Best in show!") and not tab.is_visible("Next street")
 }
 
 // For each street, a drum that isn't the one that its clues point to, and the words that it prints.
@@ -166,14 +169,13 @@ test "every street can be won with words other than its own answer" {
     if number > 0 { tab.click("Next street") }
     drive_with(tab, letters)
     for word in printed.words() { grown.add(word) }
-    expect tab.texts(css(".grown b")).join("") == printed.replace(" ", "")
-    expect tab.count(css("#scene .plant")) == printed.words().list().size
-    expect tab.texts(css(".rosette text")) == ["1st"]
-    expect tab.texts(css(".tally")) == ["{grown.size}"]
+    expect_plants(tab, printed)
+    expect rosettes(tab) == ["1st"]
+    expect tally(tab) == "{grown.size}"
   }
 
   tab.reload()
-  expect tab.has_text(role(:status), "Best in show!")
+  expect notice(tab).contains("Best in show!")
 }
 
 test "one weed on the last street's last poster wins nothing, and stays out of the album" {
@@ -181,11 +183,9 @@ test "one weed on the last street's last poster wins nothing, and stays out of t
   tab = open_game()
   visit_street(tab, 12)
   drive_with(tab, "CLALEHPOOS")
-  expect tab.has_text(role(:status), "The word list has no BALCH.")
+  expect notice(tab).contains("The word list has no BALCH.")
   expect tab.count(css("#scene .plant")) == 6 and tab.count(css(".weed")) == 1
-  tab.click("Seed album")
-  expect tab.texts(css("figcaption")).join(" ") == "GOOSE CLOSE PEAS SCALE SPOON CLOG"
-  tab.press("escape")
+  expect packets(tab) == "GOOSE CLOSE PEAS SCALE SPOON CLOG"
   tab.click(css("#directory"))
   expect tab.is_visible("0 of 12 streets in bloom")
 }
@@ -196,13 +196,13 @@ test "each street's rosette goes by its own clues" {
   for poster in 1..=3 { tab.click("Clue for poster {poster}") }
   visit_street(tab, 10)
   tab.click("Clue for poster 5")
-  expect tab.texts(css(".clue p")) == ["Its branch means peace"]
+  expect clues_read(tab) == ["Its branch means peace"]
   drive_with(tab, "PRIROOLI")
-  expect tab.texts(css(".rosette text")) == ["2nd"]
+  expect rosettes(tab) == ["2nd"]
   visit_street(tab, 1)
   drive_with(tab, "PEYBAL")
   tab.reload()
   tab.click(css("#directory"))
-  expect tab.texts(css("dialog .rosette text")) == ["3rd", "2nd"]
-  expect tab.texts(css("#street-9 .rosette text")) == ["2nd"]
+  expect rosettes(tab, within: "dialog") == ["3rd", "2nd"]
+  expect rosettes(tab, within: "#street-9") == ["2nd"]
 }

@@ -1,12 +1,12 @@
 import random
-import test_tabs { BrowserTab, css, role, wait }
+import test_tabs { BrowserTab, css, wait }
 import ./helpers {
-  drive_with, drum_letters, middle, open_game, open_saved_game, type_letters, visit_street,
+  clues_read, drive_with, drum_letters, grown_letters, inked_letters, middle, notice, open_game,
+  open_saved_game, plant_genera, rosettes, tally, type_letters, visit_street, weed_labels,
+  weedy_letters,
 }
 
 with test_tabs
-
-fn inked(tab: BrowserTab) -> Text { tab.texts(css(".inked text")).join("") }
 
 // The first number after `name` in an element's transform.
 fn transformed(tab: BrowserTab, selector: Str, name: Str) -> F64 {
@@ -20,11 +20,11 @@ test "letters are printed one at a time, as the drum reaches them" {
   type_letters(tab, "UVWXYZ")
   tab.press("enter")
   expect tab.texts(css(".drum .type")).join("") == "UVWXYZ"
-  expect inked(tab) == ""
+  expect inked_letters(tab) == ""
   wait(1500ms)
-  expect inked(tab) == "UV"
+  expect inked_letters(tab) == "UV"
   wait(6s)
-  expect inked(tab) == "UVUWXYYZ" and tab.is_visible("Pull the whistle")
+  expect inked_letters(tab) == "UVUWXYYZ" and tab.is_visible("Pull the whistle")
 }
 
 test "the slot that's drawn at the bottom of the drum is the one that the kerbstone below names" {
@@ -66,7 +66,7 @@ test "the letters can't be changed during a drive" {
   for target in ["Slot 6", "X", "Erase", "Clear the drum"] { tab.click(target) }
   tab.press("q")
   wait(7s)
-  expect drum_letters(tab) == "PEYBAR" and inked(tab) == "PEPYBAAR"
+  expect drum_letters(tab) == "PEYBAR" and inked_letters(tab) == "PEPYBAAR"
 }
 
 test "a second pull hurries the drive, and the next drive is slow again" {
@@ -88,11 +88,7 @@ test "changing a letter puts fresh paper down for just the posters that it reach
   drive_with(tab, "PEYBAR")
   tab.click("Slot 5")
   tab.press("e")
-  expect inked(tab) == "PEPY"
-}
-
-fn genera(tab: BrowserTab) -> List<Text> {
-  tab.texts(css("#scene .plant text")).map(name => "{name.cut(' ').0}")
+  expect inked_letters(tab) == "PEPY"
 }
 
 test "each real word sprouts its own plant once the drum has finished it" {
@@ -100,37 +96,37 @@ test "each real word sprouts its own plant once the drum has finished it" {
   type_letters(tab, "PEYBAT")
   tab.press("enter")
   wait(1s)
-  expect genera(tab).is_empty()
+  expect plant_genera(tab).is_empty()
   wait(1s)
-  expect genera(tab) == ["Peasia"]
+  expect plant_genera(tab) == ["Peasia"]
   wait(5s)
-  expect genera(tab) == ["Peasia", "Poppia", "Basilia", "Peatia"]
+  expect plant_genera(tab) == ["Peasia", "Poppia", "Basilia", "Peatia"]
 }
 
 test "any words from the list win the street, but only once they've been printed" {
   tab = open_game()
   type_letters(tab, "PEYBAK")
-  expect tab.has_text(role(:status), "The drum is full.")
+  expect notice(tab).contains("The drum is full.")
   drive_with(tab, "PEYBAK")
-  expect tab.has_text(role(:status), "High Street is in full bloom!")
+  expect notice(tab).contains("High Street is in full bloom!")
 }
 
 test "nonsense comes up as labelled weeds, beside the plants" {
   tab = open_game()
   drive_with(tab, "PXYBAQ")
-  expect genera(tab) == ["Poppia", "Basilia"]
-  expect tab.texts(css(".weed .name")).map(name => "{name[..4]}") == ["PXAS", "PEAQ"]
-  expect tab.texts(css(".weedy b")).join("") == "PXASPEAQ"
-  expect tab.texts(css(".grown b")).join("") == "POPPYBASIL"
-  expect tab.has_text(role(:status), "The word list has no PXAS or PEAQ.")
+  expect plant_genera(tab) == ["Poppia", "Basilia"]
+  expect weed_labels(tab) == ["Sulking PXASdock", "Lesser PEAQweed"]
+  expect weedy_letters(tab) == "PXASPEAQ"
+  expect grown_letters(tab) == "POPPYBASIL"
+  expect notice(tab).contains("The word list has no PXAS or PEAQ.")
 }
 
 test "a drum with an empty slot still rolls, and leaves a hole" {
   tab = open_game()
   drive_with(tab, "PEYBA")
-  expect tab.texts(css(".weed .name")).map(name => "{name[..4]}") == ["PEA_"]
+  expect weed_labels(tab) == ["Stinking PEA_bane"]
   expect tab.count(css(".inked")) == 7 and tab.count(css("#square-17 .inked")) == 0
-  expect tab.has_text(role(:status), "An empty slot prints nothing")
+  expect notice(tab).contains("An empty slot prints nothing")
 }
 
 fn is_on_screen(tab: BrowserTab, selector: Str) -> Bool {
@@ -164,7 +160,7 @@ test "a letter typed in one tab doesn't wipe the letters that were set in anothe
   second.click("Slot 6")
   second.press("t")
   first.reload()
-  expect drum_letters(first) == "PEYBAT" and genera(first) == ["Peasia", "Poppia", "Basilia"]
+  expect drum_letters(first) == "PEYBAT" and plant_genera(first) == ["Peasia", "Poppia", "Basilia"]
 }
 
 test "however two tabs take turns, they show one drum, with every letter that either has set" {
@@ -246,8 +242,8 @@ test "a first visit and a readable save get no such message, and the save loses 
   expect not tells_of_lost_save(tab)
   tab.reload()
   expect not tells_of_lost_save(tab) and drum_letters(tab) == "PEYBAR"
-  expect tab.texts(css(".clue p")) == ["The herb in pesto"]
-  expect tab.texts(css(".rosette text")) == ["3rd"] and tab.texts(css(".tally")) == ["5"]
+  expect clues_read(tab) == ["The herb in pesto"]
+  expect rosettes(tab) == ["3rd"] and tally(tab) == "5"
 }
 
 test "however a save is damaged, none of it is used, and the message lasts as long as the page" {
@@ -262,13 +258,13 @@ test "however a save is damaged, none of it is used, and the message lasts as lo
   )
   tab = open_saved_game(damaged)
   expect tells_of_lost_save(tab)
-  expect drum_letters(tab) == "______" and tab.texts(css(".tally")) == ["0"]
+  expect drum_letters(tab) == "______" and tally(tab) == "0"
   drive_with(tab, "PEYBAR")
-  expect tab.texts(css(".rosette text")) == ["1st"]
+  expect rosettes(tab) == ["1st"]
   tab.click("Next street")
   expect tells_of_lost_save(tab) and tab.stored(:local, "progress.unread") == damaged
   tab.reload()
-  expect not tells_of_lost_save(tab) and tab.texts(css(".tally")) == ["4"]
+  expect not tells_of_lost_save(tab) and tally(tab) == "4"
 }
 
 test "a save that's damaged while the page is open costs no progress, whatever is done next" {

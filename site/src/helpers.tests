@@ -1,5 +1,5 @@
 // What the page's tests share. A helper that only one file needs stays in that file.
-import test_tabs { BoundingBox, BrowserTab, css, open_blank_tab, open_tab, wait }
+import test_tabs { BoundingBox, BrowserTab, css, open_blank_tab, open_tab, role, wait }
 
 // Opening the game
 
@@ -78,6 +78,65 @@ pub fn drum_letters(tab: BrowserTab) -> Text { with_blanks(tab.texts(css(".dial 
 pub fn sheet_letters(tab: BrowserTab) -> Text { with_blanks(tab.texts(css(".sheet b"))) }
 
 pub fn nameplate(tab: BrowserTab) -> Text { tab.texts(css("#directory b")).join("") }
+
+pub fn notice(tab: BrowserTab) -> Text {
+  [text] = tab.texts(role(:status)) else panic("the page hasn't just one notice")
+  text
+}
+
+pub fn clues_read(tab: BrowserTab) -> List<Text> { tab.texts(css(".clue p")) }
+
+// The letters that the drum has printed in the picture's holes.
+pub fn inked_letters(tab: BrowserTab) -> Text { tab.texts(css(".inked text")).join("") }
+
+// The sheet's words that have come up as plants, run together.
+pub fn grown_letters(tab: BrowserTab) -> Text { tab.texts(css(".grown b")).join("") }
+
+// The sheet's words that have come up as weeds, run together.
+pub fn weedy_letters(tab: BrowserTab) -> Text { tab.texts(css(".weedy b")).join("") }
+
+// Just these words have come up as plants, as in "PEAS BASIL".
+pub fn expect_plants(tab: BrowserTab, words: Str) {
+  expect grown_letters(tab) == words.replace(" ", "")
+  expect tab.count(css("#scene .plant")) == words.words().list().size
+}
+
+// The Latin name of each plant in the street, as in "Poppia papyracea".
+pub fn plant_labels(tab: BrowserTab) -> List<Text> { tab.texts(css("#scene .plant text")) }
+
+// The first word of each of those names.
+pub fn plant_genera(tab: BrowserTab) -> List<Text> {
+  plant_labels(tab).map(name => "{name.cut(' ').0}")
+}
+
+// Both lines of each weed's label, as in "Sulking PXASdock".
+pub fn weed_labels(tab: BrowserTab) -> List<Text> {
+  tab.texts(css(".marker text")).chunks(2).map(lines => lines.join(" "))
+}
+
+// What each rosette says, as in "1st". While the town's list is open, these are the list's.
+pub fn rosettes(tab: BrowserTab, within: Str = "body") -> List<Text> {
+  tab.texts(css("{within} .rosette text"))
+}
+
+// The number on the album's button.
+pub fn tally(tab: BrowserTab) -> Text { tab.texts(css(".tally")).join(" ") }
+
+// The packets that the open album shows.
+pub fn packets_on_page(tab: BrowserTab) -> List<Text> { tab.texts(css("figcaption")) }
+
+// This opens the album, reads every page, and closes it. The newest packet comes first.
+pub fn packets(tab: BrowserTab) -> Text {
+  tab.click("Seed album")
+  var words = packets_on_page(tab)
+  while tab.is_visible("Older") and tab.is_enabled("Older") {
+    tab.click("Older")
+    words += packets_on_page(tab)
+  }
+
+  tab.press("escape")
+  words.join(" ")
+}
 
 // Measuring the page
 

@@ -1,7 +1,7 @@
 import test_tabs { BrowserTab, css, role, wait }
 import ./helpers {
   drive_with, drum_letters, expect_no_overlaps, is_in_dialog_view, nameplate, open_game,
-  open_saved_game, save_with_wins, type_letters, visit_lane,
+  open_saved_game, packets, rosettes, save_with_wins, type_letters, visit_lane,
 }
 
 with test_tabs
@@ -27,10 +27,8 @@ test "a new player wins Gentle Lane 1 from the list, which doesn't count towards
   expect tab.count(css(".drain")) == 0
 
   drive_with(tab, "WELDGE")
-  expect tab.texts(css(".rosette text")) == ["1st"]
-  tab.click("Seed album")
-  expect tab.texts(css("figcaption")) == ["PETAL", "HEAD", "HEDGE", "SEW", "WEED"]
-  tab.press("escape")
+  expect rosettes(tab) == ["1st"]
+  expect packets(tab) == "PETAL HEAD HEDGE SEW WEED"
   tab.click(css("#directory"))
   expect tab.texts(css(".won")) == ["1 of 999 won", "0 of 999 won", "0 of 999 won"]
   expect offered(tab) == ["Gentle Lane 2", "Middling Lane 1", "Stiff Lane 1"]
@@ -160,7 +158,9 @@ test "a lane that's left in the middle of a drive isn't won, and nor is the next
   wait(2s)
   visit_lane(tab, "Gentle", 2)
   wait(8s)
-  expect tab.count(css(".inked, .rosette")) == 0 and drum_letters(tab) == "______"
+  expect tab.count(css(".inked")) == 0
+    and rosettes(tab).is_empty()
+    and drum_letters(tab) == "______"
   expect unfinished_lanes(tab) == ["Gentle Lane 1"]
 }
 
@@ -175,7 +175,7 @@ test "with every lane begun and no network, the list offers them all, and the la
   expect unfinished_lanes(tab) == names
   visit_lane(tab, "Stiff", 999)
   drive_with(tab, "DRHAKECROA")
-  expect tab.texts(css(".rosette text")) == ["2nd"]
+  expect rosettes(tab) == ["2nd"]
   tab.click("Next lane")
   expect nameplate(tab) == "Stiff Lane 1" and drum_letters(tab) == "_A________"
 }

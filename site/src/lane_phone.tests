@@ -1,8 +1,8 @@
 // The lanes, on an upright phone.
-import test_tabs { css, role, wait }
+import test_tabs { css, wait }
 import ./helpers {
   controls, drive_with, expect_fits_large_phone, expect_fits_small_phone, expect_in_view, nameplate,
-  open_phone, save_with_wins, visit_lane, visit_street,
+  notice, open_phone, save_with_wins, visit_lane, visit_street,
 }
 import ./plans { Plan }
 import ./solver { all_lanes }
@@ -77,7 +77,7 @@ test "at 390 by 800, Stiff Lane 7 is all in view with a coarse weed up" {
   tab = open_phone(390, 800)
   visit_lane(tab, "Stiff", 7)
   drive_with(tab, "LANPSSHEGS")
-  expect tab.has_text(role(:status), "STORG or DHESS or SNOUS. Mind your language, please.")
+  expect notice(tab).contains("STORG or DHESS or SNOUS. Mind your language, please.")
   expect_in_view(tab, "main, #scene, .notice, {controls}", 390, 800)
 }
 
@@ -96,7 +96,7 @@ test "the longest notices about language fit both phones" {
     visit_lane(tab, grade, number)
     before = tab.bounding_boxes(css(controls))
     drive_with(tab, letters)
-    expect tab.has_text(role(:status), "Mind your language, please.")
+    expect notice(tab).contains("Mind your language, please.")
     expect_fits_large_phone(tab)
     expect_in_view(tab, ".notice > *", 390, 800)
     expect tab.bounding_boxes(css(controls)) == before
@@ -113,7 +113,7 @@ test "a grade's last win says that there's no next lane, and fits, even with a c
   tab = open_phone(390, 800, save: save_with_wins(others))
   visit_lane(tab, "Stiff", 904)
   drive_with(tab, "BLOBEPEZRA")
-  expect tab.texts(role(:status)).join("")
+  expect notice(tab)
     == "Weeds! Mind your language, please. Stiff Lane 904 is won all the same. "
       + "There's no next lane, since you've won every Stiff one."
   expect_in_view(tab, "main, #scene, .notice, {controls}", 390, 800)

@@ -1,6 +1,7 @@
-import test_tabs { css, role }
+import test_tabs { css }
 import ./helpers {
-  drive_with, nameplate, open_game, open_saved_game, save_with_wins, visit_lane, visit_street,
+  drive_with, nameplate, notice, open_game, open_saved_game, save_with_wins, visit_lane,
+  visit_street,
 }
 import ./town
 
@@ -37,8 +38,8 @@ test "the last lane of a grade says that there's no next one, and isn't best in 
   tab = open_saved_game(save_with_wins(List.filled_by(998, i => "Gentle Lane {i + 2}")))
   visit_lane(tab, "Gentle", 1)
   drive_with(tab, "WELDGE")
-  expect tab.texts(role(:status))
-    == ["Gentle Lane 1 is in full bloom! There's no next lane, since you've won every Gentle one."]
+  expect notice(tab)
+    == "Gentle Lane 1 is in full bloom! There's no next lane, since you've won every Gentle one."
   expect tab.count(css(".notice button")) == 0
 
   visit_street(tab, 12)
@@ -54,7 +55,7 @@ test "Best in show leads to the lanes, where it isn't said again" with test_tabs
   tab.set_reduced_motion(true)
   tab.resize(390, 800)
   drive_with(tab, "PEYBAR")
-  expect tab.has_text(role(:status), "Best in show!")
+  expect notice(tab).contains("Best in show!")
   tab.click("To the lanes")
   expect tab.is_focused(css("#lanes-heading"))
   for target in [css("#lanes-heading"), "Gentle Lane 1", "Stiff Lane 1"] {
@@ -63,6 +64,6 @@ test "Best in show leads to the lanes, where it isn't said again" with test_tabs
 
   tab.click("Gentle Lane 1")
   drive_with(tab, "WELDGE")
-  expect tab.texts(role(:status)) == ["Gentle Lane 1 is in full bloom!"]
+  expect notice(tab) == "Gentle Lane 1 is in full bloom!"
   expect tab.texts(css(".notice button")) == ["Next lane"]
 }

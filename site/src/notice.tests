@@ -1,6 +1,6 @@
 import random
-import test_tabs { css, role }
-import ./helpers { drive_with, open_game, visit_street }
+import test_tabs
+import ./helpers { drive_with, grown_letters, notice, open_game, visit_street }
 import ./plans { plans }
 import ./words
 
@@ -11,14 +11,14 @@ const fill_the_drum = "An empty slot prints nothing, so fill the drum and roll a
 test "an empty slot doesn't hide a weed that has all its letters" {
   tab = open_game()
   drive_with(tab, "PEXBA")
-  expect tab.texts(css(".grown b")).join("") == "PEASBASIL"
-  expect tab.texts(role(:status)) == ["Weeds! The word list has no POPPX. {fill_the_drum}"]
+  expect grown_letters(tab) == "PEASBASIL"
+  expect notice(tab) == "Weeds! The word list has no POPPX. {fill_the_drum}"
 }
 
 test "a word that has an empty hole isn't named" {
   tab = open_game()
   drive_with(tab, "PEYBA")
-  expect tab.texts(role(:status)) == ["Weeds! {fill_the_drum}"]
+  expect notice(tab) == "Weeds! {fill_the_drum}"
 }
 
 test "in any street, the notice names just the weeds that have all their letters, in order" {
@@ -38,10 +38,10 @@ test "in any street, the notice names just the weeds that have all their letters
     visit_street(tab, number + 1)
     drive_with(tab, letters)
 
-    notice = tab.texts(role(:status))[0].replace(".", "")
-    named = notice.words().list().filter(word => word == word.upper_ascii())
+    said = notice(tab).replace(".", "")
+    named = said.words().list().filter(word => word == word.upper_ascii())
     weeds = plan.words(letters).filter(word => not word.has('_') and not words.is_word(word))
     expect named.join(" ") == weeds.join(" ")
-    expect notice.contains("fill the drum") == (empty_slots > 0)
+    expect said.contains("fill the drum") == (empty_slots > 0)
   }
 }

@@ -2,7 +2,7 @@
 import test_tabs { css, wait }
 import ./helpers {
   controls, drive_with, expect_fits_large_phone, expect_fits_small_phone, expect_in_view,
-  open_phone, visit_street,
+  open_phone, rosettes, visit_street,
 }
 import ./plans { plans }
 
@@ -21,7 +21,7 @@ test "at 390 by 800, The Grand Avenue is won by touch, and the page never scroll
   tab.tap("Pull the whistle")
   wait(12s)
   expect_in_view(tab, "main, #scene, {controls}", 390, 800)
-  expect tab.texts(css(".rosette text")) == ["1st"]
+  expect rosettes(tab) == ["1st"]
 }
 
 test "at 390 by 800, every street is all in view, even with the longest messages" {

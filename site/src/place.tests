@@ -1,8 +1,8 @@
 // Lanes that are opened by their addresses, and how they get on with the town.
 import test_tabs { BrowserTab, css, open_blank_tab, role, wait }
 import ./helpers {
-  drive_with, drum_letters, nameplate, open_game, open_saved_game, sheet_letters, type_letters,
-  visit_street,
+  clues_read, drive_with, drum_letters, grown_letters, nameplate, notice, open_game,
+  open_saved_game, packets, plant_labels, rosettes, sheet_letters, type_letters, visit_street,
 }
 import ./stock
 
@@ -27,18 +27,18 @@ test "a lane's address shows a friend the same lane, with none of the sender's p
   expect nameplate(friend) == "Stiff Lane 42" and drum_letters(friend) == "__________"
   expect sheet_letters(friend) == "_T_R_" + "__V_" + "_TIC_" + "_X_" + "_LO__" + "S___P" + "_L_U_"
   expect layout(friend) == "PP#P#PPPP" and layout(tab) == layout(friend)
-  expect friend.count(css(".clue p")) == 0
+  expect clues_read(friend).is_empty()
 
   tab.reload()
   expect drum_letters(tab) == "SO________"
-  expect tab.texts(css(".clue p"))
+  expect clues_read(tab)
     == ["The bird that brings babies", "It chops the logs", "White powder for baking"]
   drive_with(tab, "SOORKWAMEF")
-  expect tab.texts(css(".rosette text")) == ["3rd"]
+  expect rosettes(tab) == ["3rd"]
 
   tab.visit("/?lane=gentle-42")
   expect nameplate(tab) == "Gentle Lane 42" and drum_letters(tab) == "______"
-  expect tab.count(css(".clue p, .rosette, #scene .plant")) == 0
+  expect clues_read(tab).is_empty() and rosettes(tab).is_empty() and plant_labels(tab).is_empty()
 }
 
 test "the plain address resumes the last street or lane, and then names it if it's a lane" {
@@ -76,10 +76,9 @@ test "a listed word that isn't in the stock wins a lane's first prize, and goes 
   expect not stock.words.has("SCOUT")
   tab = open_game("/?lane=gentle-2")
   drive_with(tab, "SCONRA")
-  expect tab.texts(css(".rosette text")) == ["1st"]
-  expect tab.texts(role(:status)) == ["Gentle Lane 2 is in full bloom!"]
-  tab.click("Seed album")
-  expect tab.texts(css("figcaption")) == ["STRAW", "RUST", "APRON", "SCOUT"]
+  expect rosettes(tab) == ["1st"]
+  expect notice(tab) == "Gentle Lane 2 is in full bloom!"
+  expect packets(tab) == "STRAW RUST APRON SCOUT"
 }
 
 // The game wrote this before it had lanes.
@@ -95,20 +94,16 @@ test "a save from before the lanes loses nothing when a lane is won" {
   tab.set_frame_rate(10)
   drive_with(tab, "WELDGE")
   tab.reload()
-  expect tab.texts(css(".rosette text")) == ["1st"]
+  expect rosettes(tab) == ["1st"]
 
   visit_street(tab, 1)
-  expect drum_letters(tab) == "PEYBAR" and tab.count(css(".clue p")) == 0
-  expect tab.texts(css(".rosette text")) == ["1st"] and tab.count(css("#scene .plant")) == 4
+  expect drum_letters(tab) == "PEYBAR" and clues_read(tab).is_empty()
+  expect rosettes(tab) == ["1st"] and tab.count(css("#scene .plant")) == 4
   visit_street(tab, 2)
-  expect drum_letters(tab) == "WALMRP" and tab.texts(css(".clue p")) == ["A sour yellow fruit"]
-  expect tab.texts(css(".grown b")).join("") == "WORMAPPALGROW" and tab.count(css(".rosette")) == 0
+  expect drum_letters(tab) == "WALMRP" and clues_read(tab) == ["A sour yellow fruit"]
+  expect grown_letters(tab) == "WORMAPPALGROW" and rosettes(tab).is_empty()
 
-  tab.click("Seed album")
-  newer = tab.texts(css("figcaption"))
-  tab.click("Older")
-  expect (newer + tab.texts(css("figcaption"))).reversed().join(" ")
-    == "PEAS POPPY BASIL PEAR WORM APPAL GROW WEED SEW HEDGE HEAD PETAL"
+  expect packets(tab) == "PETAL HEAD HEDGE SEW WEED GROW APPAL WORM PEAR BASIL POPPY PEAS"
 }
 
 test "tabs in one lane share its drum and clues, and a tab that's elsewhere keeps its own" {
@@ -119,10 +114,10 @@ test "tabs in one lane share its drum and clues, and a tab that's elsewhere keep
   type_letters(elsewhere, "SNONRA")
   type_letters(second, "___DGE")
   second.click("Clue for poster 1")
-  expect drum_letters(first) == "WELDGE" and first.count(css(".clue p")) == 1
+  expect drum_letters(first) == "WELDGE" and clues_read(first).size == 1
   for tab in [first, elsewhere] { tab.click("Pull the whistle") }
   wait(10s)
   for tab in [second, elsewhere] { tab.reload() }
-  expect nameplate(second) == "Gentle Lane 1" and second.texts(css(".rosette text")) == ["2nd"]
-  expect drum_letters(elsewhere) == "SNONRA" and elsewhere.texts(css(".rosette text")) == ["1st"]
+  expect nameplate(second) == "Gentle Lane 1" and rosettes(second) == ["2nd"]
+  expect drum_letters(elsewhere) == "SNONRA" and rosettes(elsewhere) == ["1st"]
 }

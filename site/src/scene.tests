@@ -1,5 +1,5 @@
 import test_tabs { BrowserTab, css, wait }
-import ./helpers { middle, open_game, type_letters, visit_street }
+import ./helpers { middle, open_game, sheet_letters, type_letters, visit_street }
 import ./plans { Plan, plans }
 
 with test_tabs
@@ -34,7 +34,7 @@ test "in every street, each slot lights up just the holes that get its letter" {
 
     pencilled = plan.filled(letters)
     expect tab.texts(css("#scene .letter, #scene .hole text")).join("") == pencilled
-    expect tab.texts(css(".sheet b")).join("") == pencilled
+    expect sheet_letters(tab) == pencilled
   }
 }
 
