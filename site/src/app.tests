@@ -1,6 +1,6 @@
 import colors
-import test_tabs { BrowserTab, css, open_tab }
-import ./helpers { drum_letters, middle, sheet_letters, type_letters, visit_street }
+import test_tabs { css, open_tab }
+import ./helpers { drum_letters, expect_lit, sheet_letters, type_letters, visit_street }
 
 with test_tabs
 
@@ -55,39 +55,25 @@ test "the arrow keys go round the drum, and other keys set nothing" {
   expect drum_letters(tab) == "_B___Z"
 }
 
-// The positions of the holes that are lit up, which have to be the same in the street and the
-// sheet.
-fn lit_holes(tab: BrowserTab) -> List<Int> {
-  var lit = List<Int>()
-  for position in 0..tab.count(css(".square")) {
-    is_lit = tab.count(css("#square-{position}.lit")) == 1
-    expect is_lit == (tab.count(css("#hole-{position}.lit")) == 1)
-    if is_lit { lit.push(position) }
-  }
-
-  lit
-}
-
 test "touching a slot shows every hole that it will reach, and no other" {
   tab = open_tab("/")
   expected: List<List<Int>> = [[0, 6], [1], [8], [9], [10, 16], [17]]
   for slot, holes in expected {
     tab.click("Slot {slot + 1}")
-    expect lit_holes(tab) == holes and tab.count(css(".arrow")) == holes.size
-    last_hole = middle(tab, "#square-{holes[holes.size - 1]}")
-    expect (middle(tab, ".arrow:last-of-type") - last_hole).abs() < 2.0
+    expect_lit(tab, slot, holes)
   }
 }
 
 test "pointing at a slot shows its holes, until the pointer leaves or a key is pressed" {
   tab = open_tab("/")
   tab.hover("Slot 5")
-  expect lit_holes(tab) == [10, 16]
+  expect_lit(tab, 4, [10, 16])
   tab.hover(css("h1"))
-  expect lit_holes(tab) == [0, 6]
+  expect_lit(tab, 0, [0, 6])
   tab.hover("Slot 5")
   tab.press("p")
-  expect drum_letters(tab) == "P_____" and lit_holes(tab) == [1]
+  expect drum_letters(tab) == "P_____"
+  expect_lit(tab, 1, [1])
 }
 
 test "a hole in the street can be touched, and its letter is pencilled in a full turn away too" {
@@ -105,7 +91,7 @@ test "after a drain cover, each hole gets the slot after the one that it would h
   expect tab.count(css("#square-8 .drain")) == 1 and tab.texts(css(".skipped")) == ["2"]
   expect tab.texts(css(".sheet > li")).find("A drain cover") == 2
   tab.click("Slot 2")
-  expect lit_holes(tab) == [1, 22]
+  expect_lit(tab, 1, [1, 22])
 }
 
 test "the sound can be switched off, and stays off" {

@@ -191,3 +191,17 @@ pub fn expect_fits_small_phone(tab: BrowserTab) {
   expect_parts_apart(tab)
   expect not tab.overflows_horizontally(css("html"))
 }
+
+// This slot is lit, and so are the holes at these positions, in the picture and on the sheet. Each
+// of them has an arrow, and nothing else is lit. Slots and positions count from 0.
+pub fn expect_lit(tab: BrowserTab, slot: Int, holes: [Int]) {
+  arrows = tab.bounding_boxes(css(".arrow"))
+  expect tab.texts(css(".dial .lit small")) == ["{slot + 1}"]
+  expect tab.count(css("#scene .lit")) == holes.size and tab.count(css(".sheet .lit")) == holes.size
+  expect arrows.size == holes.size and tab.count(css(".hop")) == holes.size - 1
+  for i, position in holes {
+    expect tab.count(css("#square-{position}.lit.slot-{slot} .hole")) == 1
+    expect tab.texts(css("#hole-{position}.lit.slot-{slot} small")) == ["{slot + 1}"]
+    expect (arrows[i].x + arrows[i].width / 2.0 - middle(tab, "#square-{position}")).abs() < 1.0
+  }
+}

@@ -1,8 +1,8 @@
 // The lanes, on an upright phone.
 import test_tabs { css, wait }
 import ./helpers {
-  controls, drive_with, expect_fits_large_phone, expect_fits_small_phone, expect_in_view, nameplate,
-  notice, open_phone, save_with_wins, visit_lane, visit_street,
+  controls, drive_with, expect_fits_large_phone, expect_fits_small_phone, expect_in_view,
+  expect_lit, nameplate, notice, open_phone, save_with_wins, visit_lane, visit_street,
 }
 import ./plans { Plan }
 import ./solver { all_lanes }
@@ -22,12 +22,7 @@ test "at 390 by 800, the longest Stiff lane is all in view, and each slot marks 
   for slot in reverse 0..10 {
     tab.tap("Slot {slot + 1}")
     expect_in_view(tab, "main, #scene, {controls}", 390, 800)
-    holes = plan.holes_of(slot)
-    expect tab.count(css("#scene .lit")) == holes.size and tab.count(css(".arrow")) == holes.size
-    expect tab.count(css(".sheet .lit")) == holes.size
-    for position in holes {
-      expect tab.count(css("#square-{position}.lit .hole, #hole-{position}.lit")) == 2
-    }
+    expect_lit(tab, slot, plan.holes_of(slot))
   }
 }
 

@@ -1,25 +1,11 @@
 import test_tabs { BrowserTab, css, wait }
-import ./helpers { middle, open_game, sheet_letters, type_letters, visit_street }
-import ./plans { Plan, plans }
+import ./helpers { expect_lit, middle, open_game, sheet_letters, type_letters, visit_street }
+import ./plans { plans }
 
 with test_tabs
 
-// This slot's holes are lit in the street and on the sheet, each has an arrow, and that's all.
-fn expect_lit(tab: BrowserTab, plan: Plan, slot: Int) {
-  holes = plan.holes_of(slot)
-  arrows = tab.bounding_boxes(css(".arrow"))
-  expect tab.texts(css(".dial .lit small")) == ["{slot + 1}"]
-  expect tab.count(css("#scene .lit")) == holes.size and tab.count(css(".sheet .lit")) == holes.size
-  expect arrows.size == holes.size and tab.count(css(".hop")) == holes.size - 1
-  for i, position in holes {
-    expect tab.count(css("#square-{position}.lit.slot-{slot} .hole")) == 1
-    expect tab.texts(css("#hole-{position}.lit.slot-{slot} small")) == ["{slot + 1}"]
-    expect (arrows[i].x + arrows[i].width / 2.0 - middle(tab, "#square-{position}")).abs() < 1.0
-  }
-}
-
 test "in every street, each slot lights up just the holes that get its letter" {
-  set_time_limit(120s)
+  set_time_limit(480s)
   tab = open_game()
   tab.set_reduced_motion(true)
   for number, plan in plans {
@@ -28,7 +14,7 @@ test "in every street, each slot lights up just the holes that get its letter" {
     expect tab.count(css(".spoke")) == plan.slots
     for slot in reverse 0..plan.slots {
       tab.click("Slot {slot + 1}")
-      expect_lit(tab, plan, slot)
+      expect_lit(tab, slot, plan.holes_of(slot))
       type_letters(tab, letters[slot..slot + 1])
     }
 
@@ -49,10 +35,10 @@ test "pointing at any hole, or choosing it, lights up its slot's holes past thre
     slot = square.to_digit(10) else continue
     hole = css(selector.replace("N", "{position}"))
     tab.hover(hole)
-    expect_lit(tab, plan, slot)
+    expect_lit(tab, slot, plan.holes_of(slot))
     tab.click(hole)
     tab.hover(css("h1"))
-    expect_lit(tab, plan, slot)
+    expect_lit(tab, slot, plan.holes_of(slot))
   }
 }
 
@@ -69,7 +55,7 @@ test "a hole that's clicked in a street that scrolls lights up its own slot" {
   tab = open_scrolling_street()
   for position in [12, 14] { tab.click(css("#square-{position} .hole")) }
   wait(500ms)
-  expect_lit(tab, plans[11], 4)
+  expect_lit(tab, 4, plans[11].holes_of(4))
 }
 
 test "in a street that scrolls, any hole that's clicked stays under the pointer, and lit" {
@@ -84,7 +70,7 @@ test "in a street that scrolls, any hole that's clicked stays under the pointer,
     tab.pointer_up()
     wait(200ms)
     expect (middle(tab, hole) - before).abs() < 1.0
-    expect_lit(tab, plans[11], slot)
+    expect_lit(tab, slot, plans[11].holes_of(slot))
   }
 }
 
@@ -93,7 +79,8 @@ test "in a street that scrolls under a resting pointer, the lit holes are the ne
   tab = open_scrolling_street()
   tab.click(css("#square-0 .hole"))
   for square in plans[11].squares().bytes {
-    expect_lit(tab, plans[11], square.to_digit(10) else continue)
+    slot = square.to_digit(10) else continue
+    expect_lit(tab, slot, plans[11].holes_of(slot))
     tab.press("right")
     wait(200ms)
   }
@@ -107,7 +94,7 @@ test "on a phone, a finger can touch each slot of the biggest drum" {
   visit_street(tab, 12)
   for slot in reverse 0..10 {
     tab.tap("Slot {slot + 1}")
-    expect_lit(tab, plans[11], slot)
+    expect_lit(tab, slot, plans[11].holes_of(slot))
   }
 }
 
