@@ -1,6 +1,9 @@
 // The bench, with text of any size. test/large_text.sh and slow/every_text_size.sh make it larger.
 import test_tabs { BoundingBox, BrowserTab, css }
-import ./helpers { drive_with, drum_letters, open_game, open_saved_game, visit_street }
+import ./helpers {
+  SavedVisit, drive_with, drum_letters, open_game, open_saved_game, save_with, visit_street,
+  visits_to,
+}
 
 with test_tabs
 
@@ -61,13 +64,9 @@ test "in a window of any width, nothing on the first street's bench covers anyth
 
 test "nor does it with the widest letters in ten slots, some clues open and a large album" {
   set_time_limit(120s)
-  album = List.filled(1000, `"PEAS"`).join(",")
-  tab = open_saved_game(
-    `{"street":"The Grand Avenue","album":[`
-      + album
-      + `],"visits":{`
-      + `"The Grand Avenue":{"letters":"WWWWWWWWWW","clues":[0,2,3]}}}`
-  )
+  visits = visits_to(["The Grand Avenue"], SavedVisit { letters: "WWWWWWWWWW", clues: [0, 2, 3] })
+  album = List<Text>.filled(1000, "PEAS")
+  tab = open_saved_game(save_with(street: "The Grand Avenue", visits: visits, album: album))
   expect drum_letters(tab) == "WWWWWWWWWW"
   expect_nothing_covered_at_any_width(tab)
 }

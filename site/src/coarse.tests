@@ -2,8 +2,8 @@
 import test_tabs { wait }
 import ./coarse_list { coarse_words }
 import ./helpers {
-  drive_with, expect_plants, notice, open_game, open_saved_game, packets, rosettes, visit_lane,
-  visit_street, weed_labels, weedy_letters,
+  SavedVisit, drive_with, expect_plants, notice, open_game, open_saved_game, packets, rosettes,
+  save_with, visit_lane, visit_street, visits_to, weed_labels, weedy_letters,
 }
 import ./solver { all_lanes, drum_for }
 
@@ -108,11 +108,10 @@ test "a drum that could win with a coarse word still wins, though that word is a
 }
 
 test "an older save keeps its coarse packet and the rosette that came with it" {
-  tab = open_saved_game(
-    `{"street":"Gentle Lane 58","album":["BACON","PIANO","LILAC","BOOB"],"visits":{`
-      + `"Gentle Lane 58":{"letters":"BACOOO","printed":["BACON","PIANO","LILAC","BOOB"],`
-      + `"clues":[0],"prize":"second"}}}`
-  )
+  printed: List<Text> = ["BACON", "PIANO", "LILAC", "BOOB"]
+  visit = SavedVisit { letters: "BACOOO", printed, clues: [0], prize: "second" }
+  visits = visits_to(["Gentle Lane 58"], visit)
+  tab = open_saved_game(save_with(street: "Gentle Lane 58", visits: visits, album: printed))
   expect weed_labels(tab) == ["Common Blushwort"] and rosettes(tab) == ["2nd"]
   visit_street(tab, 2)
   drive_with(tab, "WMORRP")

@@ -1,6 +1,8 @@
 // What holds for both of the page's dialogs, the town's list and the album.
 import test_tabs { BrowserTab, css }
-import ./helpers { is_in_dialog_view, open_saved_game }
+import ./helpers {
+  SavedVisit, is_in_dialog_view, lane_names, open_saved_game, save_with, visits_to,
+}
 
 with test_tabs
 
@@ -10,11 +12,9 @@ const windows: List<(Int, Int)> = [(360, 640), (390, 800), (667, 375), (900, 500
 
 // Both dialogs are too long for each of those windows.
 fn open_long_dialog(opener: Str, width: Int, height: Int) -> BrowserTab {
-  album = List.filled(11, `"PEAS"`).join(",")
-  visits = List.filled_by(12, i => "\"Gentle Lane {i + 1}\":" + `{"clues":[0]}`).join(",")
-  tab = open_saved_game(
-    `{"street":"Stiff Lane 7","album":[` + album + `],"visits":{` + visits + `}}`
-  )
+  visits = visits_to(lane_names("Gentle")[..12], SavedVisit { clues: [0] })
+  album = List<Text>.filled(11, "PEAS")
+  tab = open_saved_game(save_with(street: "Stiff Lane 7", visits: visits, album: album))
   tab.set_reduced_motion(true)
   tab.resize(width, height)
   tab.click(css(opener))

@@ -1,7 +1,7 @@
 import test_tabs { css, wait }
 import ./helpers {
-  clues_read, drive_with, drum_letters, expect_plants, nameplate, notice, open_game, packets,
-  rosettes, tally, type_letters, visit_street,
+  SavedVisit, clues_read, drive_with, drum_letters, expect_plants, nameplate, notice, open_game,
+  packets, rosettes, save_with, tally, type_letters, visit_street, visits_to,
 }
 
 with test_tabs
@@ -80,13 +80,9 @@ test "a street is won once its last plant is up, without waiting for the steamro
 
 test "a weed whose word has since joined the list earns its packet and the street's rosette" {
   tab = open_game()
-  tab.store(
-    :local,
-    "progress",
-    `{"visits":{"High Street":{"letters":"PEYBAR","printed":["PEAS","POPPY","BASIL","PEAR"]}},`
-      + `"album":["PEAS","POPPY","BASIL"]}`,
-    is_heard: false,
-  )
+  visit = SavedVisit { letters: "PEYBAR", printed: ["PEAS", "POPPY", "BASIL", "PEAR"] }
+  save = save_with(visits: visits_to(["High Street"], visit), album: ["PEAS", "POPPY", "BASIL"])
+  tab.store(:local, "progress", save, is_heard: false)
   tab.reload()
   expect notice(tab).contains("High Street is in full bloom!")
   expect rosettes(tab) == ["1st"] and tally(tab) == "4"

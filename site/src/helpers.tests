@@ -1,4 +1,5 @@
 // What the page's tests share. A helper that only one file needs stays in that file.
+import json { Json }
 import test_tabs { BoundingBox, BrowserTab, css, open_blank_tab, open_tab, role, wait }
 
 // Opening the game
@@ -61,11 +62,37 @@ pub fn visit_lane(tab: BrowserTab, grade: Str, number: Int) {
 
 // Saves
 
-// A save in which the streets and lanes with these names have been won.
-pub fn save_with_wins(names: [Text]) -> Text {
-  visits = names.map(name => "\"{name}\":" + `{"prize":"first"}`)
-  `{"visits":{` + visits.join(",") + `}}`
+// These give a save's fields without using the game's own types, so a test notices if those change.
+// A field that's none is left out.
+pub data SavedVisit is Json {
+  letters: Text? = none,
+  printed: List<Text>? = none,
+  clues: List<Int>? = none,
+  prize: Text? = none,
 }
+
+pub type Visits = Map<Text, SavedVisit>
+
+data Save is Json { street: Text?, visits: Visits?, album: List<Text>? }
+
+pub fn save_with(street: Text? = none, visits: Visits? = none, album: List<Text>? = none) -> Text {
+  json.encode(Save { street, visits, album })
+}
+
+// The same visit to each of these streets or lanes.
+pub fn visits_to(names: [Text], visit: SavedVisit) -> Visits {
+  Map.of(names, name => (copy name, copy visit))
+}
+
+pub fn wins_in(names: [Text]) -> Visits { visits_to(names, SavedVisit { prize: "first" }) }
+
+test "a save has just the fields that it's given" {
+  expect save_with(visits: wins_in(["High Street"]), album: ["PEAS"])
+    == `{"visits":{"High Street":{"prize":"first"}},"album":["PEAS"]}`
+}
+
+// From "Stiff Lane 1" to "Stiff Lane 999", for example.
+pub fn lane_names(grade: Str) -> List<Text> { List.filled_by(999, i => "{grade} Lane {i + 1}") }
 
 // Reading the page
 

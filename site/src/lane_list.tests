@@ -1,7 +1,8 @@
 import test_tabs { BrowserTab, css, role, wait }
 import ./helpers {
-  drive_with, drum_letters, expect_no_overlaps, is_in_dialog_view, nameplate, open_game,
-  open_saved_game, packets, rosettes, save_with_wins, type_letters, visit_lane,
+  SavedVisit, drive_with, drum_letters, expect_no_overlaps, is_in_dialog_view, lane_names,
+  nameplate, open_game, open_saved_game, packets, rosettes, save_with, type_letters, visit_lane,
+  visits_to, wins_in,
 }
 
 with test_tabs
@@ -36,9 +37,8 @@ test "a new player wins Gentle Lane 1 from the list, which doesn't count towards
 }
 
 test "each grade counts its own wins, and offers its lowest gap, if it has one" {
-  every_stiff = List.filled_by(999, i => "Stiff Lane {i + 1}")
   others: List<Text> = ["Middling Lane 999", "Middling Lane 3", "Middling Lane 1", "Potting Lane"]
-  tab = open_saved_game(save_with_wins(every_stiff + others))
+  tab = open_saved_game(save_with(visits: wins_in(lane_names("Stiff") + others)))
   tab.click(css("#directory"))
   expect tab.texts(css(".won")) == ["0 of 999 won", "3 of 999 won", "999 of 999 won"]
   expect offered(tab) == ["Gentle Lane 1", "Middling Lane 2"]
@@ -166,11 +166,9 @@ test "a lane that's left in the middle of a drive isn't won, and nor is the next
 
 test "with every lane begun and no network, the list offers them all, and the last can be won" {
   set_time_limit(180s)
-  names = ["Gentle", "Middling", "Stiff"].flat_map(
-    grade => List.filled_by(999, i => "{grade} Lane {i + 1}")
-  )
-  visits = names.reversed().map(name => "\"{name}\":" + `{"letters":"_A________","clues":[0]}`)
-  tab = open_saved_game(`{"visits":{` + visits.join(",") + `}}`)
+  names = ["Gentle", "Middling", "Stiff"].flat_map(grade => lane_names(grade))
+  visits = visits_to(names.reversed(), SavedVisit { letters: "_A________", clues: [0] })
+  tab = open_saved_game(save_with(visits: visits))
   tab.set_network(:offline, optional: true)
   expect unfinished_lanes(tab) == names
   visit_lane(tab, "Stiff", 999)

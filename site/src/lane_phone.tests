@@ -2,7 +2,8 @@
 import test_tabs { css, wait }
 import ./helpers {
   controls, drive_with, expect_fits_large_phone, expect_fits_small_phone, expect_in_view,
-  expect_lit, nameplate, notice, open_phone, save_with_wins, visit_lane, visit_street,
+  expect_lit, lane_names, nameplate, notice, open_phone, save_with, visit_lane, visit_street,
+  wins_in,
 }
 import ./plans { Plan }
 import ./solver { all_lanes }
@@ -104,8 +105,8 @@ test "the longest notices about language fit both phones" {
 
 test "a grade's last win says that there's no next lane, and fits, even with a coarse weed" {
   set_time_limit(120s)
-  others = List.filled_by(999, i => "Stiff Lane {i + 1}").filter(name => name != "Stiff Lane 904")
-  tab = open_phone(390, 800, save: save_with_wins(others))
+  others = lane_names("Stiff").filter(name => name != "Stiff Lane 904")
+  tab = open_phone(390, 800, save: save_with(visits: wins_in(others)))
   visit_lane(tab, "Stiff", 904)
   drive_with(tab, "BLOBEPEZRA")
   expect notice(tab)
@@ -120,9 +121,9 @@ test "a grade's last win says that there's no next lane, and fits, even with a c
 // The lanes fill the album far faster than the town could, and its tally widens as they do.
 test "at 390 by 800, the longest names fit beside a large album's tally, even at Best in show" {
   set_time_limit(300s)
-  album = List.filled(each(100, 8000), `"PEAS"`).join(",")
-  wins = save_with_wins(town.streets.map(street => copy street.name))
-  tab = open_phone(390, 800, save: `{"album":[` + album + "]," + wins[1..])
+  album = List<Text>.filled(each(100, 8000), "PEAS")
+  wins = wins_in(town.streets.map(street => copy street.name))
+  tab = open_phone(390, 800, save: save_with(visits: wins, album: album))
   visit_street(tab, 12)
   for letters in ["WWWWWWWWW", "FRENTHPOOS"] {
     drive_with(tab, letters)

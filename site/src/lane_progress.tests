@@ -1,7 +1,7 @@
 import test_tabs { css }
 import ./helpers {
-  drive_with, nameplate, notice, open_game, open_saved_game, save_with_wins, visit_lane,
-  visit_street,
+  drive_with, lane_names, nameplate, notice, open_game, open_saved_game, save_with, visit_lane,
+  visit_street, wins_in,
 }
 import ./town
 
@@ -35,7 +35,7 @@ test "Next lane goes round from 999 to the first that isn't won, and High Street
 test "the last lane of a grade says that there's no next one, and isn't best in show"
     with test_tabs {
   set_time_limit(240s)
-  tab = open_saved_game(save_with_wins(List.filled_by(998, i => "Gentle Lane {i + 2}")))
+  tab = open_saved_game(save_with(visits: wins_in(lane_names("Gentle")[1..])))
   visit_lane(tab, "Gentle", 1)
   drive_with(tab, "WELDGE")
   expect notice(tab)
@@ -51,7 +51,8 @@ test "the last lane of a grade says that there's no next one, and isn't best in 
 
 test "Best in show leads to the lanes, where it isn't said again" with test_tabs {
   set_time_limit(240s)
-  tab = open_saved_game(save_with_wins(town.streets[1..].map(street => copy street.name)))
+  others = town.streets[1..].map(street => copy street.name)
+  tab = open_saved_game(save_with(visits: wins_in(others)))
   tab.set_reduced_motion(true)
   tab.resize(390, 800)
   drive_with(tab, "PEYBAR")
