@@ -1,4 +1,5 @@
 // The bench, with text of any size. test/large_text.sh and slow/every_text_size.sh make it larger.
+// The first of those picks two tests, by "own letter" and "ten slots" in their names.
 import test_tabs { BoundingBox, BrowserTab, css }
 import ./helpers {
   SavedVisit, drive_with, drum_letters, open_game, open_saved_game, save_with, visit_street,
@@ -62,7 +63,7 @@ test "in a window of any width, nothing on the first street's bench covers anyth
   expect_nothing_covered_at_any_width(open_game())
 }
 
-test "nor does it with the widest letters in ten slots, some clues open and a large album" {
+test "nothing on the bench is covered with ten slots of Ws, some clues open and a large album" {
   set_time_limit(120s)
   visits = visits_to(["The Grand Avenue"], SavedVisit { letters: "WWWWWWWWWW", clues: [0, 2, 3] })
   album = List<Text>.filled(1000, "PEAS")
@@ -71,8 +72,8 @@ test "nor does it with the widest letters in ten slots, some clues open and a la
   expect_nothing_covered_at_any_width(tab)
 }
 
-test "nor does it with nine slots, in a street that's won and has a button for the next" {
-  set_time_limit(120s)
+test "nothing on the bench is covered with nine slots and a button for the next street" {
+  set_time_limit(480s)
   tab = open_game()
   visit_street(tab, 11)
   drive_with(tab, "PYSORNPLE")

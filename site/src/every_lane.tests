@@ -1,4 +1,5 @@
 // Measures every one of the lanes. That takes too long for the gate, so slow/every_lane.sh runs it.
+// That picks each test by the grade in its name.
 import test_tabs { browser_only }
 import ./helpers {
   expect_fits_large_phone, expect_fits_small_phone, nameplate, open_phone, visit_lane,

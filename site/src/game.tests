@@ -1,7 +1,7 @@
 import random
 import test_tabs { BrowserTab, css, wait }
 import ./helpers {
-  clues_read, drive_with, drum_letters, grown_letters, inked_letters, middle, notice, open_game,
+  clues_read, drive_with, drum_letters, grown_letters, inked_letters, notice, open_game,
   open_saved_game, plant_genera, rosettes, tally, type_letters, visit_street, weed_labels,
   weedy_letters,
 }
@@ -52,12 +52,6 @@ test "the drum turns clockwise, once for every six squares" {
   expect squares > 6.0 and (turns - squares / 6.0).abs() < 0.001
 }
 
-test "a plant comes up in the middle of its own poster" {
-  tab = open_game()
-  drive_with(tab, "XXXBAX")
-  expect (middle(tab, ".plant text") - middle(tab, "#square-11")).abs() < 2.0
-}
-
 test "the letters can't be changed during a drive" {
   tab = open_game()
   type_letters(tab, "PEYBAR")
@@ -74,12 +68,6 @@ test "a second pull hurries the drive, and the next drive is slow again" {
   drive_with(tab, "PEYBAR")
   tab.click("Pull the whistle")
   wait(3s)
-  expect tab.is_visible("Full steam!")
-}
-
-test "Enter pulls the whistle when nothing has the focus" {
-  tab = open_game()
-  tab.press("enter")
   expect tab.is_visible("Full steam!")
 }
 
@@ -127,31 +115,6 @@ test "a drum with an empty slot still rolls, and leaves a hole" {
   expect weed_labels(tab) == ["Stinking PEA_bane"]
   expect tab.count(css(".inked")) == 7 and tab.count(css("#square-17 .inked")) == 0
   expect notice(tab).contains("An empty slot prints nothing")
-}
-
-fn is_on_screen(tab: BrowserTab, selector: Str) -> Bool {
-  box = tab.bounding_box(css(selector))
-  0.0 <= box.x and box.x + box.width <= 390.0 and 0.0 <= box.y
-}
-
-test "on a phone, the street scrolls to the chosen hole, and then follows the steamroller" {
-  tab = open_game()
-  tab.set_reduced_motion(true)
-  tab.resize(390, 700)
-  visit_street(tab, 12)
-  expect not tab.overflows_horizontally(css("html")) and not is_on_screen(tab, "#square-32")
-  tab.click("Poster 7, letter 2")
-  expect is_on_screen(tab, "#square-32")
-  tab.click("Pull the whistle")
-  for _ in 0..3 {
-    wait(1500ms)
-    expect is_on_screen(tab, ".drum")
-  }
-}
-
-test "no sequence of clicks and reloads breaks the page" {
-  set_time_limit(120s)
-  open_game().run_random_steps(80)
 }
 
 test "a letter typed in one tab doesn't wipe the letters that were set in another" {

@@ -1,7 +1,57 @@
-import test_tabs { css, wait }
-import ./helpers { drum_letters, open_game }
+// Setting letters and pulling the whistle, from a real keyboard or from the one on the screen.
+import test_tabs { css, open_tab, wait }
+import ./helpers { drum_letters, open_game, sheet_letters, type_letters }
 
 with test_tabs
+
+test "typing fills the slots in turn, and comes round again" {
+  tab = open_tab("/")
+  type_letters(tab, "UVWXYZ")
+  expect drum_letters(tab) == "UVWXYZ"
+  expect sheet_letters(tab) == "UVAS" + "POUPW" + "XYSIL" + "PEYZ"
+  type_letters(tab, "K")
+  expect drum_letters(tab) == "KVWXYZ"
+}
+
+test "after a hole is touched, typing runs along the holes" {
+  tab = open_tab("/")
+  tab.click("Poster 2, letter 3")
+  type_letters(tab, "PY")
+  expect drum_letters(tab) == "P_Y___"
+  expect tab.is_focused("Poster 3, letter 1")
+}
+
+test "the keys on the screen set and erase letters, and the hub empties the drum" {
+  tab = open_tab("/")
+  for target in ["Slot 4", "B", "A", "X", "Erase"] { tab.click(target) }
+  expect drum_letters(tab) == "___BA_"
+  tab.click("Clear the drum")
+  tab.click("P")
+  expect drum_letters(tab) == "P_____"
+}
+
+test "Backspace takes back what was just typed, or else the chosen letter" {
+  tab = open_tab("/")
+  type_letters(tab, "ABCDEF")
+  tab.press("backspace")
+  tab.press("backspace")
+  expect drum_letters(tab) == "ABCD__"
+  tab.click("Slot 2")
+  tab.press("backspace")
+  expect drum_letters(tab) == "A_CD__"
+}
+
+test "the arrow keys go round the drum, and other keys set nothing" {
+  tab = open_tab("/")
+  for key in ["7", "é", "ctrl+c", "left", "z", "right", "shift+b"] { tab.press(key) }
+  expect drum_letters(tab) == "_B___Z"
+}
+
+test "Enter pulls the whistle when nothing has the focus" {
+  tab = open_game()
+  tab.press("enter")
+  expect tab.is_visible("Full steam!")
+}
 
 test "Enter pulls the whistle after the drum is cleared and set from the keys on the screen" {
   tab = open_game()

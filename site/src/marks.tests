@@ -1,4 +1,5 @@
-// How a lit hole looks, on the sheet and in the picture.
+// How a lit hole looks, on the sheet and in the picture. highlight.tests has which holes are lit.
+// test/marks.sh runs the whole of this file.
 import test_tabs { BoundingBox, BrowserTab, browser_only, css }
 import ./helpers { drive_with, open_game, visit_street }
 import ./plans { plans }
@@ -63,8 +64,7 @@ fn share_changed(first: Str, second: Str, area: BoundingBox, least: Int) -> F64 
   F64(changed) / F64(before.size)
 }
 
-// This sees the screen in grey, as a player might who can't tell the colours apart. test/marks.sh
-// runs it.
+// This sees the screen in grey, as a player might who can't tell the colours apart.
 test "a hole's pixels change, in its fill and above it, just when it's lit"
     with Screenshots = process("../read_screenshots.mjs") {
   browser_only()

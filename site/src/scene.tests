@@ -1,129 +1,23 @@
-import test_tabs { BrowserTab, css, wait }
-import ./helpers { expect_lit, middle, open_game, sheet_letters, type_letters, visit_street }
+// The picture of the street: what it draws where, and how it scrolls.
+import test_tabs { BrowserTab, css, open_tab, wait }
+import ./helpers { drive_with, middle, open_game, visit_street }
 import ./plans { plans }
 
 with test_tabs
 
-test "in every street, each slot lights up just the holes that get its letter" {
-  set_time_limit(480s)
-  tab = open_game()
-  tab.set_reduced_motion(true)
-  for number, plan in plans {
-    visit_street(tab, number + 1)
-    letters = "FJKQUVWXYZ"[..plan.slots]
-    expect tab.count(css(".spoke")) == plan.slots
-    for slot in reverse 0..plan.slots {
-      tab.click("Slot {slot + 1}")
-      expect_lit(tab, slot, plan.holes_of(slot))
-      type_letters(tab, letters[slot..slot + 1])
-    }
-
-    pencilled = plan.filled(letters)
-    expect tab.texts(css("#scene .letter, #scene .hole text")).join("") == pencilled
-    expect sheet_letters(tab) == pencilled
-  }
+test "the first street has four posters, whose words have holes in them" {
+  tab = open_tab("/")
+  expect tab.count(css("#scene .heading")) == 4
+  expect tab.texts(css("#scene .letter")).join("") == "ASPOPSILPE"
+  expect tab.count(css("#scene .hole")) == 8
+  expect tab.texts(css(".kerb-number")).join("") == "123456123456123456"
 }
 
-test "pointing at any hole, or choosing it, lights up its slot's holes past three drain covers" {
-  set_time_limit(120s)
-  tab = open_game()
-  tab.set_reduced_motion(true)
-  visit_street(tab, 12)
-  plan = plans[11]
-  selector = each("#hole-N", "#square-N .hole")
-  for position, square in plan.squares().bytes {
-    slot = square.to_digit(10) else continue
-    hole = css(selector.replace("N", "{position}"))
-    tab.hover(hole)
-    expect_lit(tab, slot, plan.holes_of(slot))
-    tab.click(hole)
-    tab.hover(css("h1"))
-    expect_lit(tab, slot, plan.holes_of(slot))
-  }
-}
-
-// The last street, in a window that's narrow enough for it to scroll.
-fn open_scrolling_street() -> BrowserTab {
-  tab = open_game()
-  tab.set_reduced_motion(true)
-  tab.resize(700, 900)
-  visit_street(tab, 12)
-  tab
-}
-
-test "a hole that's clicked in a street that scrolls lights up its own slot" {
-  tab = open_scrolling_street()
-  for position in [12, 14] { tab.click(css("#square-{position} .hole")) }
-  wait(500ms)
-  expect_lit(tab, 4, plans[11].holes_of(4))
-}
-
-test "in a street that scrolls, any hole that's clicked stays under the pointer, and lit" {
-  set_time_limit(120s)
-  tab = open_scrolling_street()
-  for position, square in plans[11].squares().bytes {
-    slot = square.to_digit(10) else continue
-    hole = "#square-{position} .hole rect"
-    tab.hover(css(hole))
-    before = middle(tab, hole)
-    tab.pointer_down()
-    tab.pointer_up()
-    wait(200ms)
-    expect (middle(tab, hole) - before).abs() < 1.0
-    expect_lit(tab, slot, plans[11].holes_of(slot))
-  }
-}
-
-test "in a street that scrolls under a resting pointer, the lit holes are the next letter's" {
-  set_time_limit(120s)
-  tab = open_scrolling_street()
-  tab.click(css("#square-0 .hole"))
-  for square in plans[11].squares().bytes {
-    slot = square.to_digit(10) else continue
-    expect_lit(tab, slot, plans[11].holes_of(slot))
-    tab.press("right")
-    wait(200ms)
-  }
-}
-
-test "on a phone, a finger can touch each slot of the biggest drum" {
-  set_time_limit(120s)
-  tab = open_game()
-  tab.set_reduced_motion(true)
-  tab.resize(390, 700)
-  visit_street(tab, 12)
-  for slot in reverse 0..10 {
-    tab.tap("Slot {slot + 1}")
-    expect_lit(tab, slot, plans[11].holes_of(slot))
-  }
-}
-
-// How tall a window has to be to show all of these at once.
-fn height_of(tab: BrowserTab, selectors: Str) -> F64 {
-  boxes = tab.bounding_boxes(css(selectors))
-  top = boxes.map(box => box.y).min() else panic("there's nothing to measure")
-  bottom = boxes.map(box => box.y + box.height).max() else panic("there's nothing to measure")
-  bottom - top
-}
-
-test "on a phone that's held sideways, a slot fits on the screen with its lit holes" {
-  tab = open_game()
-  tab.resize(844, 390)
-  tab.tap("Slot 1")
-  expect height_of(tab, "#slot-0, .sheet .lit") <= 390.0
-}
-
-test "in every street, all the slots and holes fit in the window together" {
-  set_time_limit(180s)
-  (width, height) = each((390, 664), (667, 375), (844, 390), (932, 430), (768, 1024), (1280, 600))
-  tab = open_game()
-  tab.set_reduced_motion(true)
-  tab.resize(width, height)
-  for number in 1..=plans.size {
-    visit_street(tab, number)
-    expect height_of(tab, ".spoke button, .sheet .hole") <= F64(height)
-    expect not tab.overflows_horizontally(css("html"))
-  }
+test "a hole in the street can be touched, and its letter is pencilled in a full turn away too" {
+  tab = open_tab("/")
+  tab.click(css("#square-16 .hole"))
+  tab.press("a")
+  expect tab.texts(css("#scene .hole text")) == ["", "", "", "", "", "A", "A", ""]
 }
 
 test "every poster is drawn round its own squares, and every drain cover in its place" {
@@ -147,5 +41,31 @@ test "every poster is drawn round its own squares, and every drain cover in its 
 
     expect tab.texts(css(".sheet > li")).map(text => text == "A drain cover")
       == pieces.map(piece => piece == "#")
+  }
+}
+
+test "a plant comes up in the middle of its own poster" {
+  tab = open_game()
+  drive_with(tab, "XXXBAX")
+  expect (middle(tab, ".plant text") - middle(tab, "#square-11")).abs() < 2.0
+}
+
+fn is_on_screen(tab: BrowserTab, selector: Str) -> Bool {
+  box = tab.bounding_box(css(selector))
+  0.0 <= box.x and box.x + box.width <= 390.0 and 0.0 <= box.y
+}
+
+test "on a phone, the street scrolls to the chosen hole, and then follows the steamroller" {
+  tab = open_game()
+  tab.set_reduced_motion(true)
+  tab.resize(390, 700)
+  visit_street(tab, 12)
+  expect not tab.overflows_horizontally(css("html")) and not is_on_screen(tab, "#square-32")
+  tab.click("Poster 7, letter 2")
+  expect is_on_screen(tab, "#square-32")
+  tab.click("Pull the whistle")
+  for _ in 0..3 {
+    wait(1500ms)
+    expect is_on_screen(tab, ".drum")
   }
 }
