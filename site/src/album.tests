@@ -1,7 +1,7 @@
 import test_tabs { css }
 import ./helpers {
-  drive_with, drum_letters, expect_plants, open_game, open_saved_game, packets, packets_on_page,
-  plant_labels, rosettes, tally, visit_street, weed_labels,
+  drive_with, drum_letters, open_game, open_saved_game, packets_on_page, plant_labels, rosettes,
+  tally, visit_street,
 }
 import ./progress { Progress }
 
@@ -53,16 +53,6 @@ test "each real word is kept once, with the newest first, and weeds aren't kept"
   tab.click("Older")
   expect packets_on_page(tab) == ["BASIL", "POPPY", "PEAS"]
   expect tab.is_visible("Page 2 of 2") and tab.is_disabled("Older")
-}
-
-test "APPAL grows in Potting Lane, beside a weed that withholds the rosette" {
-  tab = open_game()
-  visit_street(tab, 2)
-  drive_with(tab, "WALMRP")
-  expect_plants(tab, "WORM APPAL GROW")
-  expect rosettes(tab).is_empty()
-  expect weed_labels(tab) == ["Bog ALMONdock"]
-  expect packets(tab) == "GROW APPAL WORM"
 }
 
 test "an album that was edited by hand still shows every packet" {

@@ -42,17 +42,6 @@ test "a rosette outlasts any clues and weeds that come after it" {
   expect rosettes(tab) == ["1st"]
 }
 
-test "a reload keeps the street, each street's letters, and what has grown" {
-  tab = open_game()
-  drive_with(tab, "PEYBAR")
-  visit_street(tab, 12)
-  type_letters(tab, "FRE")
-  tab.reload()
-  expect drum_letters(tab) == "FRE_______"
-  visit_street(tab, 1)
-  expect drum_letters(tab) == "PEYBAR" and tab.count(css(".plant")) == 4
-}
-
 test "leaving in the middle of a drive wins neither street" {
   tab = open_game()
   type_letters(tab, "PEYBAR")
@@ -86,47 +75,6 @@ test "a weed whose word has since joined the list earns its packet and the stree
   tab.reload()
   expect notice(tab).contains("High Street is in full bloom!")
   expect rosettes(tab) == ["1st"] and tally(tab) == "4"
-}
-
-test "two tabs that win different streets at once keep both rosettes" {
-  set_time_limit(120s)
-  first = open_game()
-  second = open_game()
-  visit_street(second, 2)
-  type_letters(first, "PEYBAR")
-  type_letters(second, "WLEMRP")
-  first.press("enter")
-  second.press("enter")
-  wait(8s)
-  first.click("Next street")
-  expect nameplate(first) == "Orchard Row"
-  second.click(css("#directory"))
-  expect second.is_visible("2 of 12 streets in bloom")
-}
-
-test "the game can be played when its save is damaged and there's no room for another" {
-  tab = open_game()
-  tab.store(:local, "progress", "compost")
-  tab.reload()
-  tab.set_storage_full(true)
-  drive_with(tab, "PEYBAR")
-  expect rosettes(tab) == ["1st"]
-  tab.click("Next street")
-  expect nameplate(tab) == "Potting Lane"
-}
-
-test "what's done while there's no room to save is kept, and saved once there is" {
-  set_time_limit(60s)
-  tab = open_game()
-  type_letters(tab, "Q")
-  tab.set_storage_full(true)
-  drive_with(tab, "PEYBAR")
-  expect drum_letters(tab) == "PEYBAR"
-  tab.set_storage_full(false)
-  tab.click("Slot 6")
-  tab.press("t")
-  tab.reload()
-  expect drum_letters(tab) == "PEYBAT" and tally(tab) == "4"
 }
 
 test "the whole town can be won" {

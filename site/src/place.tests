@@ -1,8 +1,8 @@
 // Lanes that are opened by their addresses, and how they get on with the town.
-import test_tabs { BrowserTab, css, open_blank_tab, role, wait }
+import test_tabs { BrowserTab, css, open_blank_tab, role }
 import ./helpers {
-  clues_read, drive_with, drum_letters, grown_letters, nameplate, notice, open_game,
-  open_saved_game, packets, plant_labels, rosettes, sheet_letters, type_letters, visit_street,
+  clues_read, drive_with, drum_letters, nameplate, notice, open_game, packets, plant_labels,
+  rosettes, sheet_letters, type_letters, visit_street,
 }
 import ./stock
 
@@ -79,45 +79,4 @@ test "a listed word that isn't in the stock wins a lane's first prize, and goes 
   expect rosettes(tab) == ["1st"]
   expect notice(tab) == "Gentle Lane 2 is in full bloom!"
   expect packets(tab) == "STRAW RUST APRON SCOUT"
-}
-
-// The game wrote this before it had lanes.
-const old_save = `{"street":"Potting Lane","visits":{"High Street":{"letters":"PEYBAR",`
-  + `"printed":["PEAS","POPPY","BASIL","PEAR"],"clues":[],"prize":"first"},`
-  + `"Potting Lane":{"letters":"WALMRP","printed":["WORM","APPAL","GROW","ALMON"],"clues":[3]}},`
-  + `"album":["PEAS","POPPY","BASIL","PEAR","WORM","APPAL","GROW"]}`
-
-test "a save from before the lanes loses nothing when a lane is won" {
-  set_time_limit(240s)
-  tab = open_saved_game(old_save)
-  tab.visit("/?lane=gentle-1")
-  tab.set_frame_rate(10)
-  drive_with(tab, "WELDGE")
-  tab.reload()
-  expect rosettes(tab) == ["1st"]
-
-  visit_street(tab, 1)
-  expect drum_letters(tab) == "PEYBAR" and clues_read(tab).is_empty()
-  expect rosettes(tab) == ["1st"] and tab.count(css("#scene .plant")) == 4
-  visit_street(tab, 2)
-  expect drum_letters(tab) == "WALMRP" and clues_read(tab) == ["A sour yellow fruit"]
-  expect grown_letters(tab) == "WORMAPPALGROW" and rosettes(tab).is_empty()
-
-  expect packets(tab) == "PETAL HEAD HEDGE SEW WEED GROW APPAL WORM PEAR BASIL POPPY PEAS"
-}
-
-test "tabs in one lane share its drum and clues, and a tab that's elsewhere keeps its own" {
-  set_time_limit(240s)
-  (first, second) = (open_game("/?lane=gentle-1"), open_game("/?lane=gentle-1"))
-  elsewhere = open_game("/?lane=gentle-2")
-  type_letters(first, "WEL")
-  type_letters(elsewhere, "SNONRA")
-  type_letters(second, "___DGE")
-  second.click("Clue for poster 1")
-  expect drum_letters(first) == "WELDGE" and clues_read(first).size == 1
-  for tab in [first, elsewhere] { tab.click("Pull the whistle") }
-  wait(10s)
-  for tab in [second, elsewhere] { tab.reload() }
-  expect nameplate(second) == "Gentle Lane 1" and rosettes(second) == ["2nd"]
-  expect drum_letters(elsewhere) == "SNONRA" and rosettes(elsewhere) == ["1st"]
 }

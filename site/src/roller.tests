@@ -76,3 +76,35 @@ test "each square meets its own slot, on a drum of any size and over drain cover
   expect notches_past(at_rest[1], at_rest[0], plan.slots).abs() < error
   expect tab.texts(css("#scene .letter, #scene .inked text")).join("") == plan.filled(letters)
 }
+
+// The first number after `name` in an element's transform.
+fn transformed(tab: BrowserTab, selector: Str, name: Str) -> F64 {
+  transform = tab.attribute(css(selector), "transform") else panic("there's no transform")
+  (_, some(rest)) = transform.cut_text("{name}(") else panic("the transform has another form")
+  rest.replace(")", " ").cut(' ').0.to_float() else panic("the transform has no number")
+}
+
+test "the slot that's drawn at the bottom of the drum is the one that the kerbstone below names" {
+  tab = open_game()
+  tab.click("Pull the whistle")
+  wait(700ms)
+  for _ in 0..18 {
+    wait(200ms)
+    x = transformed(tab, ".roller", "translate")
+    square = (x / 60.0).floor().to_int_clamped(0, 99)
+    number = tab.texts(css("#square-{square} .kerb-number"))[0].to_int() else panic("no number")
+    angle =
+      transformed(tab, ".drum", "rotate") + transformed(tab, ".drum .slot-{number - 1}", "rotate")
+    expect (angle - 360.0 * (angle / 360.0).round()).abs() <= 30.0
+  }
+}
+
+test "the drum turns clockwise, once for every six squares" {
+  tab = open_game()
+  tab.click("Pull the whistle")
+  (x, turn) = (transformed(tab, ".roller", "translate"), transformed(tab, ".drum", "rotate"))
+  wait(2s)
+  squares = (transformed(tab, ".roller", "translate") - x) / 60.0
+  turns = (transformed(tab, ".drum", "rotate") - turn) / 360.0
+  expect squares > 6.0 and (turns - squares / 6.0).abs() < 0.001
+}
