@@ -146,6 +146,9 @@ pub fn rosettes(tab: BrowserTab, within: Str = "body") -> List<Text> {
   tab.texts(css("{within} .rosette text"))
 }
 
+// The lane that the town's open list offers in each grade.
+pub fn lanes_offered(tab: BrowserTab) -> List<Text> { tab.texts(css(".grade .fingerpost")) }
+
 // The number on the album's button.
 pub fn tally(tab: BrowserTab) -> Text { tab.texts(css(".tally")).join(" ") }
 

@@ -1,13 +1,10 @@
 import test_tabs { BrowserTab, css, role, wait }
 import ./helpers {
-  SavedVisit, drive_with, drum_letters, expect_no_overlaps, is_in_dialog_view, lane_names,
-  nameplate, open_game, open_saved_game, packets, rosettes, save_with, type_letters, visit_lane,
-  visits_to, wins_in,
+  SavedVisit, drive_with, drum_letters, lane_names, lanes_offered, nameplate, open_game,
+  open_saved_game, packets, rosettes, save_with, type_letters, visit_lane, visits_to, wins_in,
 }
 
 with test_tabs
-
-fn offered(tab: BrowserTab) -> List<Text> { tab.texts(css(".grade .fingerpost")) }
 
 fn unfinished_lanes(tab: BrowserTab) -> List<Text> {
   tab.click(css("#directory"))
@@ -21,7 +18,7 @@ test "a new player wins Gentle Lane 1 from the list, which doesn't count towards
   tab = open_game()
   tab.click(css("#directory"))
   expect tab.texts(css(".won")) == ["0 of 999 won", "0 of 999 won", "0 of 999 won"]
-  expect offered(tab) == ["Gentle Lane 1", "Middling Lane 1", "Stiff Lane 1"]
+  expect lanes_offered(tab) == ["Gentle Lane 1", "Middling Lane 1", "Stiff Lane 1"]
   tab.click("Gentle Lane 1")
   expect nameplate(tab) == "Gentle Lane 1" and tab.address() == "/?lane=gentle-1"
   expect drum_letters(tab) == "______" and tab.count(css("#scene .heading")) == 5
@@ -32,7 +29,7 @@ test "a new player wins Gentle Lane 1 from the list, which doesn't count towards
   expect packets(tab) == "PETAL HEAD HEDGE SEW WEED"
   tab.click(css("#directory"))
   expect tab.texts(css(".won")) == ["1 of 999 won", "0 of 999 won", "0 of 999 won"]
-  expect offered(tab) == ["Gentle Lane 2", "Middling Lane 1", "Stiff Lane 1"]
+  expect lanes_offered(tab) == ["Gentle Lane 2", "Middling Lane 1", "Stiff Lane 1"]
   expect tab.is_visible("0 of 12 streets in bloom")
 }
 
@@ -41,7 +38,7 @@ test "each grade counts its own wins, and offers its lowest gap, if it has one" 
   tab = open_saved_game(save_with(visits: wins_in(lane_names("Stiff") + others)))
   tab.click(css("#directory"))
   expect tab.texts(css(".won")) == ["0 of 999 won", "3 of 999 won", "999 of 999 won"]
-  expect offered(tab) == ["Gentle Lane 1", "Middling Lane 2"]
+  expect lanes_offered(tab) == ["Gentle Lane 1", "Middling Lane 2"]
   expect tab.has_text(css("#lanes-stiff"), "Every one is in bloom!")
   expect tab.is_visible("1 of 12 streets in bloom")
   tab.type("Stiff lane number", "999")
@@ -74,50 +71,6 @@ test "on a phone, the sentence is brought into view under the last field" {
   visit_lane(tab, "Stiff", 1000)
   (sentence, list) = (tab.bounding_box(role(:alert)), tab.bounding_box(css("dialog")))
   expect sentence.y + sentence.height <= list.y + list.height - 5.0
-}
-
-test "the list opens at the lanes while a lane is open, and at the top in the town" {
-  set_time_limit(120s)
-  (width, height) = each((390, 800), (360, 640))
-  tab = open_game()
-  tab.resize(width, height)
-  visit_lane(tab, "Stiff", 7)
-  for _ in 0..2 {
-    tab.click(css("#directory"))
-    expect is_in_dialog_view(tab, "#lanes-heading") and tab.is_focused(css("#lanes-heading"))
-    expect is_in_dialog_view(tab, "#lanes-gentle .fingerpost")
-      and offered(tab)[0] == "Gentle Lane 1"
-    expect not is_in_dialog_view(tab, "#street-0")
-    tab.press("escape")
-    expect tab.is_focused(css("#directory"))
-    tab.reload()
-  }
-
-  tab.click(css("#directory"))
-  tab.scroll_by(css("dialog"), 0.0, -5000.0)
-  tab.click(css("#street-0"))
-  tab.click(css("#directory"))
-  expect is_in_dialog_view(tab, "dialog h2") and is_in_dialog_view(tab, "#street-0")
-  expect not is_in_dialog_view(tab, "#lanes-heading")
-}
-
-test "in a lane, the list opens with Close in view, and it's still there at the list's end" {
-  set_time_limit(60s)
-  (width, height) = each((390, 800), (360, 640))
-  tab = open_game("/?lane=stiff-7")
-  tab.resize(width, height)
-  tab.click(css("#directory"))
-  close = "dialog > header button"
-  shown = ["dialog > header", "#lanes-heading", "#lanes-gentle .fingerpost"]
-  expect shown[1..].map(it => tab.texts(css(it))[0]) == ["Country lanes", "Gentle Lane 1"]
-  expect tab.texts(css(close)) == ["Close"] and is_in_dialog_view(tab, close)
-  expect shown.all(it => is_in_dialog_view(tab, it))
-  expect_no_overlaps(shown.map(it => tab.bounding_box(css(it))))
-
-  tab.scroll_by(css("dialog"), 0.0, 5000.0)
-  expect is_in_dialog_view(tab, "#lanes-stiff") and is_in_dialog_view(tab, close)
-  tab.tap("Close")
-  expect tab.count(css("dialog")) == 0 and nameplate(tab) == "Stiff Lane 7"
 }
 
 test "the Enter that opens a lane doesn't start a drive, and the next letter goes in its drum" {

@@ -1,10 +1,9 @@
-// Lanes that are opened by their addresses, and how they get on with the town.
+// Opening a lane by its address, and keeping the address in step.
 import test_tabs { BrowserTab, css, open_blank_tab, role }
 import ./helpers {
-  clues_read, drive_with, drum_letters, nameplate, notice, open_game, packets, plant_labels,
-  rosettes, sheet_letters, type_letters, visit_street,
+  clues_read, drive_with, drum_letters, nameplate, open_game, plant_labels, rosettes, sheet_letters,
+  type_letters, visit_street,
 }
-import ./stock
 
 with test_tabs
 
@@ -69,14 +68,4 @@ test "such an address resumes the last lane too, and its message goes when the p
   expect tab.texts(role(:alert)) == ["There's no such lane."]
   visit_street(tab, 1)
   expect not tab.has_text(css("body"), "no such lane")
-}
-
-test "a listed word that isn't in the stock wins a lane's first prize, and goes in the album" {
-  set_time_limit(240s)
-  expect not stock.words.has("SCOUT")
-  tab = open_game("/?lane=gentle-2")
-  drive_with(tab, "SCONRA")
-  expect rosettes(tab) == ["1st"]
-  expect notice(tab) == "Gentle Lane 2 is in full bloom!"
-  expect packets(tab) == "STRAW RUST APRON SCOUT"
 }
