@@ -8,7 +8,7 @@ import ./plans { plans }
 with test_tabs
 
 // How far out a measurement may be, in notches.
-const error = 0.01
+const error = 0.003
 
 data Point { x: F64, y: F64 }
 
@@ -42,6 +42,10 @@ test "each square meets its own slot, on a drum of any size and over drain cover
   kerb_numbers = tab.texts(css(".kerb-number"))
   kerbstones = centres(tab, ".kerbstone")
   axle_at_rest = centres(tab, ".drum .brass")[0]
+  notch = kerbstones[1].x - kerbstones[0].x
+  turn_at_rest = notches_past(axle_at_rest, centres(tab, ".drum .socket")[0], plan.slots)
+  expect (turn_at_rest - (axle_at_rest.x - kerbstones[0].x) / notch).abs() < error
+
   var seen = Set<Int>()
   tab.click("Pull the whistle")
 
@@ -51,8 +55,14 @@ test "each square meets its own slot, on a drum of any size and over drain cover
     points = centres(tab, "#square-0 .kerbstone, .drum .socket, .drum .brass, .dial button")
     (start, sockets, axle) = (points[0], points[1..], points[1 + plan.slots])
     (buttons, hub) = (points[2 + plan.slots..], points[2 + 2 * plan.slots])
-    travel = (axle.x - start.x) / (kerbstones[1].x - kerbstones[0].x)
+    travel = (axle.x - start.x) / notch
     position = travel.round().to_int() else panic("the drum isn't on the screen")
+
+    // The drum is already turning as it runs up to the first square.
+    if position < 0 {
+      expect (notches_past(axle, sockets[0], plan.slots) - travel).abs() < error
+    }
+
     if not 0 <= position < squares.size { continue }
     seen.add(position)
 
@@ -75,36 +85,4 @@ test "each square meets its own slot, on a drum of any size and over drain cover
   at_rest = centres(tab, "#slot-0, .hub")
   expect notches_past(at_rest[1], at_rest[0], plan.slots).abs() < error
   expect tab.texts(css("#scene .letter, #scene .inked text")).join("") == plan.filled(letters)
-}
-
-// The first number after `name` in an element's transform.
-fn transformed(tab: BrowserTab, selector: Str, name: Str) -> F64 {
-  transform = tab.attribute(css(selector), "transform") else panic("there's no transform")
-  (_, some(rest)) = transform.cut_text("{name}(") else panic("the transform has another form")
-  rest.replace(")", " ").cut(' ').0.to_float() else panic("the transform has no number")
-}
-
-test "the slot that's drawn at the bottom of the drum is the one that the kerbstone below names" {
-  tab = open_game()
-  tab.click("Pull the whistle")
-  wait(700ms)
-  for _ in 0..18 {
-    wait(200ms)
-    x = transformed(tab, ".roller", "translate")
-    square = (x / 60.0).floor().to_int_clamped(0, 99)
-    number = tab.texts(css("#square-{square} .kerb-number"))[0].to_int() else panic("no number")
-    angle =
-      transformed(tab, ".drum", "rotate") + transformed(tab, ".drum .slot-{number - 1}", "rotate")
-    expect (angle - 360.0 * (angle / 360.0).round()).abs() <= 30.0
-  }
-}
-
-test "the drum turns clockwise, once for every six squares" {
-  tab = open_game()
-  tab.click("Pull the whistle")
-  (x, turn) = (transformed(tab, ".roller", "translate"), transformed(tab, ".drum", "rotate"))
-  wait(2s)
-  squares = (transformed(tab, ".roller", "translate") - x) / 60.0
-  turns = (transformed(tab, ".drum", "rotate") - turn) / 360.0
-  expect squares > 6.0 and (turns - squares / 6.0).abs() < 0.001
 }
