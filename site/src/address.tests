@@ -69,3 +69,18 @@ test "such an address resumes the last lane too, and its message goes when the p
   visit_street(tab, 1)
   expect not tab.has_text(css("body"), "no such lane")
 }
+
+test "a lane's number may have zeros before it, and moving about adds nothing to the history" {
+  set_time_limit(60s)
+  tab = open_game("/?lane=gentle-5")
+  tab.visit("/?lane=stiff-042")
+  expect nameplate(tab) == "Stiff Lane 42" and tab.address() == "/?lane=stiff-42"
+  tab.click(css("#directory"))
+  tab.type("Gentle lane number", " 007 ")
+  tab.press("enter")
+  expect nameplate(tab) == "Gentle Lane 7"
+  visit_street(tab, 2)
+  expect nameplate(tab) == "Potting Lane"
+  tab.back()
+  expect nameplate(tab) == "Gentle Lane 5" and tab.address() == "/?lane=gentle-5"
+}

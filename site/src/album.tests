@@ -1,7 +1,7 @@
 import test_tabs { css }
 import ./helpers {
   drive_with, drum_letters, open_game, open_saved_game, packets_on_page, plant_labels, rosettes,
-  tally, visit_street,
+  save_with, tally, visit_street,
 }
 import ./progress { Progress }
 
@@ -53,6 +53,27 @@ test "each real word is kept once, with the newest first, and weeds aren't kept"
   tab.click("Older")
   expect packets_on_page(tab) == ["BASIL", "POPPY", "PEAS"]
   expect tab.is_visible("Page 2 of 2") and tab.is_disabled("Older")
+}
+
+test "an album with one packet has one variety, and no buttons for pages" {
+  tab = open_game()
+  drive_with(tab, "XXXBAX")
+  tab.click("Seed album")
+  expect tab.is_visible("1 variety grown") and packets_on_page(tab) == ["BASIL"]
+  expect tab.texts(css("dialog button")) == ["Close"]
+}
+
+test "the eleventh packet starts a second page, and the album always opens at the first" {
+  newer = List<Text>.filled(10, "PEAR")
+  tab = open_saved_game(save_with(album: ["PEAS"] + newer))
+  tab.click("Seed album")
+  expect tab.is_visible("Page 1 of 2") and tab.is_disabled("Newer")
+  tab.click("Older")
+  expect packets_on_page(tab) == ["PEAS"]
+  tab.click("Newer")
+  expect tab.is_visible("Page 1 of 2") and packets_on_page(tab) == newer
+  for target in ["Older", "Close", "Seed album"] { tab.click(target) }
+  expect tab.is_visible("Page 1 of 2") and packets_on_page(tab) == newer
 }
 
 test "an album that was edited by hand still shows every packet" {

@@ -149,6 +149,21 @@ test "a coarse word that isn't listed wins nothing, and costs no prize" {
   expect notice(tab) == "Gentle Lane 229 is in full bloom!"
 }
 
+test "a coarse word with one more letter is an ordinary weed, and is named" {
+  tab = open_game("/?lane=gentle-442")
+  drive_with(tab, "PFAMPY")
+  expect_plants(tab, "PRAM APPLE")
+  expect weed_labels(tab) == ["Stinking PIPFdock", "Common FARTYdock"]
+  expect notice(tab) == "Weeds! The word list has no PIPF or FARTY. {roll_again}"
+}
+
+test "a rude word that's listed and isn't coarse is a plant, and leaves a packet" {
+  tab = open_game("/?lane=gentle-434")
+  drive_with(tab, "SIAKEP")
+  expect rosettes(tab) == ["1st"] and notice(tab) == "Gentle Lane 434 is in full bloom!"
+  expect packets(tab) == "SNAKE KEY BASIL PRICK STALE"
+}
+
 // This reads all that the page shows, where a poster's letters stand apart, so it covers any new
 // place that a word might be said.
 test "every coarse word can be printed, and then shows only as the letters on its poster" {

@@ -2,7 +2,7 @@
 import test_tabs { css, wait }
 import ./helpers {
   drive_with, expect_plants, grown_letters, inked_letters, notice, open_game, packets, plant_genera,
-  rosettes, type_letters, visit_street, weed_labels, weedy_letters,
+  plant_labels, rosettes, type_letters, visit_street, weed_labels, weedy_letters,
 }
 
 with test_tabs
@@ -22,7 +22,7 @@ test "each real word sprouts its own plant once the drum has finished it" {
 test "nonsense comes up as labelled weeds, beside the plants" {
   tab = open_game()
   drive_with(tab, "PXYBAQ")
-  expect plant_genera(tab) == ["Poppia", "Basilia"]
+  expect plant_labels(tab) == ["Poppia papyracea", "Basilia gloriosa"]
   expect weed_labels(tab) == ["Sulking PXASdock", "Lesser PEAQweed"]
   expect weedy_letters(tab) == "PXASPEAQ"
   expect grown_letters(tab) == "POPPYBASIL"

@@ -41,6 +41,17 @@ test "Backspace takes back what was just typed, or else the chosen letter" {
   expect drum_letters(tab) == "A_CD__"
 }
 
+test "typing comes round from the last hole to the first, and Delete goes back the same way" {
+  tab = open_game()
+  tab.click("Poster 4, letter 4")
+  type_letters(tab, "RP")
+  expect drum_letters(tab) == "P____R" and tab.is_focused("Poster 1, letter 2")
+  tab.press("delete")
+  expect drum_letters(tab) == "_____R"
+  tab.press("delete")
+  expect drum_letters(tab) == "______" and tab.is_focused("Poster 4, letter 4")
+}
+
 test "the arrow keys go round the drum, and other keys set nothing" {
   tab = open_tab("/")
   for key in ["7", "é", "ctrl+c", "left", "z", "right", "shift+b"] { tab.press(key) }

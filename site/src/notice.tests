@@ -8,6 +8,22 @@ with test_tabs
 
 const fill_the_drum = "An empty slot prints nothing, so fill the drum and roll again."
 
+test "the notice introduces a street by its slots and drain covers, and warns of a drive" {
+  tab = open_game()
+  expect notice(tab)
+    == "Set 6 letters on the drum to finish every word. Each one lands again a full turn later."
+  visit_street(tab, 7)
+  expect notice(tab)
+    == "Set 7 letters on the drum to finish every word. "
+      + "Mind the drain cover, which skips the drum on a notch."
+  visit_street(tab, 12)
+  expect notice(tab)
+    == "Set 10 letters on the drum to finish every word. "
+      + "Each drain cover skips the drum on a notch."
+  tab.click("Pull the whistle")
+  expect notice(tab) == "Stand well back, please."
+}
+
 test "an empty slot doesn't hide a weed that has all its letters" {
   tab = open_game()
   drive_with(tab, "PEXBA")
