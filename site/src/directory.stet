@@ -7,6 +7,7 @@ import ./place { Place }
 import ./rosette { Rosette }
 import ./street { Street }
 import ./town
+import ./town_progress { won_count }
 
 var is_open = false
 
@@ -35,7 +36,7 @@ pub view Directory() {
     <dialog.Dialog aria-label="The town" on.close={@is_open = false}>
       <header>
         <h2>"The town"</h2>
-        <p>"{game.streets_won} of {town.streets.size} streets in bloom"</p>
+        <p>"{won_count(game.progress)} of {town.streets.size} streets in bloom"</p>
         <button on.click={@is_open = false}>"Close"</button>
       </header>
       <div class="streets">

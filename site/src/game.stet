@@ -5,11 +5,9 @@ import ./attempt { Adjustment, Attempt }
 import ./drum { spell }
 import ./harvest { harvest }
 import ./lane { Lane }
-import ./lane_progress { next_to_win }
 import ./place { Place }
 import ./progress { Progress }
 import ./sound { Sound }
-import ./town
 
 // Speeds are in squares a second.
 const trundle = 4.2
@@ -79,7 +77,6 @@ pub live point_of_interest: F64? = if @is_driving {
 
 pub live clues = @progress.visit(@street.name).clues
 pub live prize = @progress.visit(@street.name).prize
-pub live streets_won = town.streets.count(it => @progress.is_won(it.name))
 
 // Whatever the player has seen come up is theirs, however it came to be there.
 tested claim every growth in @growth {
@@ -105,24 +102,6 @@ task arrive {
 }
 
 fn linked_lane() -> Lane? { Lane.from_slug(try router.query("lane")) }
-
-// Where to go on to, which is never from the town to a lane or from one grade to another.
-pub fn next_place() -> Place? {
-  match @place {
-    :town(number) => :town(try next_street(number))
-    :country(lane) => :country(try next_to_win(@progress, lane))
-  }
-}
-
-// The next street that's still to be won, going round to the start of the town if need be.
-fn next_street(from: Int) -> Int? {
-  for ahead in 1..town.streets.size {
-    number = (from + ahead) % town.streets.size
-    if not @progress.is_won(town.streets[number].name) { return number }
-  }
-
-  none
-}
 
 fn resume(place: Place) -> Attempt {
   puzzle = place.street()

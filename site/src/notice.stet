@@ -1,65 +1,74 @@
 // A line that says how things stand, and what to do next.
 import ./directory
 import ./game
+import ./place { Sequel }
+
+// This is none unless the street is in bloom.
+live sequel: Sequel? = if game.is_in_bloom { game.place.sequel(game.progress) } else { none }
 
 pub view Notice() {
   <div class="notice">
     <p role="status">{message()}</p>
-    if game.is_in_bloom { <WayOn/> }
+    if @sequel is some(sequel) { <WayOn sequel={sequel}/> }
   </div>
 }
 
-view WayOn() {
-  live is_in_town = game.place is :town(_)
-
-  if game.next_place() is some(next) {
-    <button class="primary" on.click={game.go_to(next)}>
-      if @is_in_town { "Next street" } else { "Next lane" }
+view WayOn(sequel: Sequel) {
+  match sequel {
+    :next_street(number) => <button class="primary" on.click={game.go_to(:town(number))}>
+      "Next street"
     </button>
-  } else if @is_in_town {
-    <button class="primary" on.click={directory.show_lanes()}>"To the lanes"</button>
+    :next_lane(lane) => <button class="primary" on.click={game.go_to(:country(lane))}>
+      "Next lane"
+    </button>
+    :town_won => <button class="primary" on.click={directory.show_lanes()}>"To the lanes"</button>
+    :grade_won(_) => {}
   }
 }
 
+// The notice says one of four kinds of thing.
 fn message() -> Text {
   if game.is_driving { return "Stand well back, please." }
-  if game.is_in_bloom and game.next_place() is none {
-    return match game.place {
-      :town(_) =>
-        "Best in show! The whole town is in bloom, and most streets have other words to grow."
-      :country(lane) =>
-        "{verdict()} There's no next lane, since you've won every {lane.grade.title} one."
-    }
-  }
-
-  if game.is_in_bloom { return verdict() }
-
-  is_drum_full = game.attempt.drum.slots.all(letter => letter is not none)
-  match (game.growth.any(growth => growth is :weed(_)), is_drum_full) {
-    (true, true) => "{complaint()} Change a letter and roll again."
-    (true, false) => "{complaint()} An empty slot prints nothing, so fill the drum and roll again."
-    (false, true) => "The drum is full. If every word looks right, pull the whistle."
-    (false, false) => introduction()
-  }
+  if @sequel is some(sequel) { return in_bloom(sequel) }
+  if game.growth.any(growth => growth is :weed(_)) { return about_weeds() }
+  about_the_drum()
 }
 
-fn verdict() -> Text {
-  if game.attempt.has_coarse_weed() {
-    "{complaint()} {game.street.name} is won all the same."
+const mind_your_language = "Mind your language, please."
+
+fn in_bloom(sequel: Sequel) -> Text {
+  // Every word is listed, so the only weeds are coarse ones, which are never named.
+  verdict = if game.attempt.has_coarse_weed() {
+    "Weeds! {mind_your_language} {game.street.name} is won all the same."
   } else {
     "{game.street.name} is in full bloom!"
   }
+
+  match sequel {
+    :next_street(_) | :next_lane(_) => verdict
+    :grade_won(grade) => "{verdict} There's no next lane, since you've won every {grade.title} one."
+    :town_won =>
+      "Best in show! The whole town is in bloom, and most streets have other words to grow."
+  }
 }
 
-fn complaint() -> Text {
+fn about_weeds() -> Text {
   var text = "Weeds!"
   weeds = game.attempt.weeds_to_name()
   if not weeds.is_empty() { text.add(" The word list has no {weeds.join(" or ")}.") }
-  if game.attempt.has_coarse_weed() { text.add(" Mind your language, please.") }
-  text
+  if game.attempt.has_coarse_weed() { text.add(" {mind_your_language}") }
+  if is_drum_full() {
+    "{text} Change a letter and roll again."
+  } else {
+    "{text} An empty slot prints nothing, so fill the drum and roll again."
+  }
 }
 
-fn introduction() -> Text {
+fn about_the_drum() -> Text {
+  if is_drum_full() {
+    return "The drum is full. If every word looks right, pull the whistle."
+  }
+
   warning = match game.street.drain_count() {
     0 => "Each one lands again a full turn later."
     1 => "Mind the drain cover, which skips the drum on a notch."
@@ -68,3 +77,5 @@ fn introduction() -> Text {
 
   "Set {game.road.drum_size} letters on the drum to finish every word. {warning}"
 }
+
+fn is_drum_full() -> Bool { game.attempt.drum.slots.all(letter => letter is not none) }

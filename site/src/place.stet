@@ -1,8 +1,11 @@
 // Where the player can be: in one of the town's streets, counting from 0, or in a country lane.
 import ./country
-import ./lane { Lane }
+import ./lane { Grade, Lane }
+import ./lane_progress
+import ./progress { Progress }
 import ./street { Street }
 import ./town
+import ./town_progress
 
 pub type Place = town(number: Int) | country(lane: Lane)
 
@@ -23,5 +26,16 @@ pub fn Place.address(self) -> Href {
   match self {
     :town(_) => "/"
     :country(lane) => "/?lane={lane.slug()}"
+  }
+}
+
+// What follows a win. It never leads from the town to a lane, or from one grade to another.
+pub type Sequel = next_street(number: Int) | next_lane(Lane) | town_won | grade_won(Grade)
+
+pub fn Place.sequel(self, progress: Progress) -> Sequel {
+  match self {
+    :town(here) => :next_street(town_progress.next_to_win(progress, here) else return :town_won)
+    :country(here) =>
+      :next_lane(lane_progress.next_to_win(progress, here) else return :grade_won(here.grade))
   }
 }

@@ -4,6 +4,17 @@ import ./helpers { drive_with, expect_plants, notice, open_game, rosettes, tally
 
 with test_tabs
 
+test "the next street passes over those that are won, and comes round to the first that isn't" {
+  var progress = Progress()
+  for name in ["High Street", "Orchard Row", "The Grand Avenue"] {
+    progress.record_drive(name, [], true)
+  }
+
+  progress.record_drive("Gentle Lane 1", [], true)
+  expect won_count(progress) == 3
+  expect [0, 1, 10, 11].map(here => next_to_win(progress, here)) == [1, 3, 1, 1]
+}
+
 test "the whole town can be won" {
   set_time_limit(480s)
   tab = open_game()
