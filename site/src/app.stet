@@ -1,5 +1,6 @@
 // The page: a picture of the street, above a bench where the drum is set.
 import icons { Icon }
+import ./address
 import ./album { Album }
 import ./dial { Dial }
 import ./directory { Directory }
@@ -9,6 +10,7 @@ import ./notice { Notice }
 import ./rosette { Rosette }
 import ./scene { Scene }
 import ./sheet { Sheet }
+import ./sound
 import ./whistle { Whistle }
 
 view Page() {
@@ -20,10 +22,10 @@ view Page() {
       <button
         class="plain tool"
         aria-label="Sound"
-        aria-pressed={not game.is_muted}
-        on.click={game.toggle_sound()}
+        aria-pressed={not sound.is_muted}
+        on.click={sound.toggle()}
       >
-        <Icon name={if game.is_muted { icons.volume_x } else { icons.volume_2 }}/>
+        <Icon name={if sound.is_muted { icons.volume_x } else { icons.volume_2 }}/>
       </button>
     </header>
     if game.has_lost_save {
@@ -32,8 +34,8 @@ view Page() {
         on.dismiss={game.dismiss_lost_save()}
       />
     }
-    if game.has_bad_link {
-      <Warning text="There's no such lane." on.dismiss={game.dismiss_bad_link()}/>
+    if address.has_bad_link {
+      <Warning text="There's no such lane." on.dismiss={address.dismiss_bad_link()}/>
     }
     <div class="stage">
       <Scene key={game.street.name}/>

@@ -1,13 +1,12 @@
 // The game's state, and what the player can do to it.
-import router
 import storage
+import ./address
 import ./attempt { Adjustment, Attempt }
 import ./drum { spell }
 import ./harvest { harvest }
-import ./lane { Lane }
 import ./place { Place }
 import ./progress { Progress }
-import ./sound { Sound }
+import ./sound
 
 // Speeds are in squares a second.
 const trundle = 4.2
@@ -20,17 +19,12 @@ pub live progress = @saved.value
 // page is open loses nothing, since the slot keeps the value that it had.
 pub var has_lost_save = @saved.is_unreadable
 
-live muting = storage.slot("muted", false)
-pub live is_muted = @muting.value
-
-// The address is only read as the page opens. From then on it follows the player.
-pub var place: Place = if linked_lane() is some(lane) {
+pub var place: Place = if address.linked_lane() is some(lane) {
   :country(lane)
 } else {
   Place.named(@progress.street)
 }
 
-pub var has_bad_link = router.query("lane") is not none and linked_lane() is none
 pub var attempt = resume(@place)
 
 // A slot shows its holes once the pointer moves over it, until that leaves or the cursor moves. One
@@ -97,11 +91,9 @@ task keep_growth {
 }
 
 task arrive {
-  if linked_lane() is not none { remember_place() }
-  router.replace(@place.address())
+  if address.linked_lane() is not none { remember_place() }
+  address.show(@place)
 }
-
-fn linked_lane() -> Lane? { Lane.from_slug(try router.query("lane")) }
 
 fn resume(place: Place) -> Attempt {
   puzzle = place.street()
@@ -119,16 +111,14 @@ fn catch_up() {
 
 pub fn dismiss_lost_save() { @has_lost_save = false }
 
-pub fn dismiss_bad_link() { @has_bad_link = false }
-
 pub fn go_to(place: Place) {
   drive.stop()
   @place = place
   @attempt = resume(place)
-  @has_bad_link = false
+  address.dismiss_bad_link()
   show_cursor()
   remember_place()
-  router.replace(place.address())
+  address.show(place)
 }
 
 fn remember_place() {
@@ -146,7 +136,7 @@ pub fn adjust(adjustment: Adjustment) {
   name = copy @street.name
   letters = spell(@attempt.drum.slots)
   if letters != before { @saved.change(it => it.keep_letters(name, letters)) }
-  if adjustment is :write(_) and not @is_driving { play(:click) }
+  if adjustment is :write(_) and not @is_driving { sound.play(:click) }
 }
 
 fn show_cursor() {
@@ -176,7 +166,7 @@ pub fn pull_whistle() {
 action drive() {
   restart if running
 
-  play(:whistle)
+  sound.play(:whistle)
   @attempt.set_off()
   var last_frame = await Window.next_frame()
   while @is_driving {
@@ -187,7 +177,7 @@ action drive() {
     last_frame = now
   }
 
-  if @is_in_bloom { play(:fanfare) }
+  if @is_in_bloom { sound.play(:fanfare) }
   catch_up()
 }
 
@@ -198,7 +188,7 @@ fn advance(squares: F64) {
   @attempt.advance(squares)
 
   if @attempt.square_underneath() is some(square) and square != square_before {
-    play(match @road.squares[square] {
+    sound.play(match @road.squares[square] {
       :printed(_) => :chuff
       :hole => :stamp
       :drain => :clank
@@ -207,13 +197,7 @@ fn advance(squares: F64) {
 
   for poster, growth in copy @growth {
     if growth != growth_before[poster] {
-      play(if growth is :plant(_) { :chime(poster) } else { :raspberry })
+      sound.play(if growth is :plant(_) { :chime(poster) } else { :raspberry })
     }
   }
-}
-
-pub fn toggle_sound() { @muting.set(not @is_muted) }
-
-fn play(noise: Sound) {
-  if not @is_muted { sound.play(noise) }
 }

@@ -22,13 +22,6 @@ pub fn Place.named(name: Str) -> Place {
   :town(town.streets.find_where(it => it.name == name) else 0)
 }
 
-pub fn Place.address(self) -> Href {
-  match self {
-    :town(_) => "/"
-    :country(lane) => "/?lane={lane.slug()}"
-  }
-}
-
 // What follows a win. It never leads from the town to a lane, or from one grade to another.
 pub type Sequel = next_street(number: Int) | next_lane(Lane) | town_won | grade_won(Grade)
 

@@ -1,5 +1,6 @@
-// The game's noises, which are all made from a few plain tones.
+// The game's noises, which are all made from a few plain tones, and the switch that mutes them.
 import browser
+import storage
 
 pub type Sound = click | whistle | chuff | stamp | clank | chime(poster: Int) | raspberry | fanfare
 
@@ -9,7 +10,13 @@ const scale: List<F64> = [523.3, 587.3, 659.3, 784.0, 880.0, 1046.5, 1174.7]
 // A browser allows sound only after a click or a key press, so this is made for the first noise.
 var audio: AudioContext? = none
 
+live muting = storage.slot("muted", false)
+pub live is_muted = @muting.value
+
+pub fn toggle() { @muting.set(not @is_muted) }
+
 pub fn play(sound: Sound) {
+  if @is_muted { return }
   match sound {
     :click => tone(900.0, 0.04, bend: 0.5)
     :whistle => for pitch in [587.0, 740.0, 884.0] {
