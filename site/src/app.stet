@@ -28,10 +28,10 @@ view Page() {
         <Icon name={if sound.is_muted { icons.volume_x } else { icons.volume_2 }}/>
       </button>
     </header>
-    if game.has_lost_save {
+    if game.save.was_lost {
       <Warning
         text="Your earlier progress couldn't be read."
-        on.dismiss={game.dismiss_lost_save()}
+        on.dismiss={game.save.dismiss_loss()}
       />
     }
     if address.has_bad_link {

@@ -1,23 +1,17 @@
 // The game's state, and what the player can do to it.
-import storage
 import ./address
 import ./attempt { Adjustment, Attempt }
 import ./drum { spell }
-import ./harvest { harvest }
 import ./place { Place }
-import ./progress { Progress }
+import ./save { saved_progress }
 import ./sound
 
 // Speeds are in squares a second.
 const trundle = 4.2
 const full_steam = 18.0
 
-live saved = storage.slot("progress", Progress(), on.outside_change: catch_up())
-pub live progress = @saved.value
-
-// This outlasts the next save, which makes the slot readable again. Damage that's done once the
-// page is open loses nothing, since the slot keeps the value that it had.
-pub var has_lost_save = @saved.is_unreadable
+pub live save = saved_progress(on.outside_change: catch_up())
+pub live progress = @save.progress
 
 pub var place: Place = if address.linked_lane() is some(lane) {
   :country(lane)
@@ -82,16 +76,11 @@ tested claim if @is_in_bloom or @growth.all(growth => growth is :plant(_)) { @pr
 task keep_growth {
   restart on @growth
 
-  grown = copy @attempt
-  var harvested = copy @progress
-  harvest(edit harvested, grown)
-
-  // With nothing to add, a save would only risk crossing with another tab's.
-  if harvested != @progress { @saved.change(it => harvest(edit it, grown)) }
+  @save.keep_growth(@attempt)
 }
 
 task arrive {
-  if address.linked_lane() is not none { remember_place() }
+  if address.linked_lane() is not none { @save.move_to(@street.name) }
   address.show(@place)
 }
 
@@ -104,12 +93,10 @@ fn resume(place: Place) -> Attempt {
 // Another tab may have played in this street. A tab that was asleep isn't told, so this also comes
 // before each use of the drum.
 fn catch_up() {
-  @saved.read_again()
+  @save.read_again()
   visit = @progress.visit(@street.name)
   @attempt.restore(visit.letters, visit.printed)
 }
-
-pub fn dismiss_lost_save() { @has_lost_save = false }
 
 pub fn go_to(place: Place) {
   drive.stop()
@@ -117,13 +104,8 @@ pub fn go_to(place: Place) {
   @attempt = resume(place)
   address.dismiss_bad_link()
   show_cursor()
-  remember_place()
+  @save.move_to(@street.name)
   address.show(place)
-}
-
-fn remember_place() {
-  name = copy @street.name
-  @saved.change(it => it.move_to(name))
 }
 
 pub fn hover(slot: Size?) { @hovered_slot = slot }
@@ -133,9 +115,8 @@ pub fn adjust(adjustment: Adjustment) {
   before = spell(@attempt.drum.slots)
   @attempt.adjust(adjustment)
   show_cursor()
-  name = copy @street.name
   letters = spell(@attempt.drum.slots)
-  if letters != before { @saved.change(it => it.keep_letters(name, letters)) }
+  if letters != before { @save.keep_letters(@street.name, letters) }
   if adjustment is :write(_) and not @is_driving { sound.play(:click) }
 }
 
@@ -144,10 +125,7 @@ fn show_cursor() {
   @is_watching = false
 }
 
-pub fn take_clue(poster: Int) {
-  name = copy @street.name
-  @saved.change(it => it.take_clue(name, poster))
-}
+pub fn take_clue(poster: Int) { @save.take_clue(@street.name, poster) }
 
 pub fn pull_whistle() {
   if @is_driving {
