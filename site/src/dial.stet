@@ -2,8 +2,10 @@
 import ./cursor { Cursor }
 import ./drum { glyph }
 import ./game
+import ./highlight
 import ./keyboard
 import ./layout { angle_of }
+import ./player
 
 pub view Dial() {
   // It turns along with the steamroller's drum, and stops when it's next the right way up.
@@ -24,22 +26,22 @@ pub view Dial() {
         <button
           id="slot-{slot}"
           class="plain"
-          class.lit={game.touched_slot == slot}
+          class.lit={highlight.lit_slot == slot}
           aria-label="Slot {slot + 1}"
           aria-description={if letter is none { "empty" } else { glyph(letter) }}
           aria-pressed={game.attempt.chosen_slot() == slot}
-          on.click={game.adjust(:choose(here))}
+          on.click={player.adjust(:choose(here))}
           on.focus={keyboard.follow_focus(here)}
-          on.keydown.enter.prevent={game.pull_whistle()}
-          on.pointermove={game.hover(slot)}
-          on.pointerleave={game.hover(none)}
+          on.keydown.enter.prevent={player.pull_whistle()}
+          on.pointermove={highlight.hover(slot)}
+          on.pointerleave={highlight.hover(none)}
         >
           <b>{glyph(letter)}</b>
           <small>"{slot + 1}"</small>
         </button>
       </div>
     }
-    <button class="plain hub" aria-label="Clear the drum" on.click={game.adjust(:empty)}>
+    <button class="plain hub" aria-label="Clear the drum" on.click={player.adjust(:empty)}>
       "Clear"
     </button>
   </div>

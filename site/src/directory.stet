@@ -4,6 +4,7 @@ import widgets/dialog
 import ./game
 import ./lane_list { LaneList }
 import ./place { Place }
+import ./player
 import ./rosette { Rosette }
 import ./street { Street }
 import ./town
@@ -22,7 +23,7 @@ fn open() {
 }
 
 fn choose(place: Place) {
-  game.go_to(place)
+  player.go_to(place)
   @is_open = false
 }
 

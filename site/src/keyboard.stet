@@ -5,19 +5,20 @@ import ./attempt { Adjustment }
 import ./cursor { Cursor }
 import ./drum { Letter }
 import ./game
+import ./player
 
 pub fn press(event: KeyEvent) {
   if event.ctrl or event.meta or event.alt { return }
   match event.key {
-    "ArrowLeft" => game.adjust(:step(-1))
-    "ArrowRight" => game.adjust(:step(1))
-    "Backspace" | "Delete" => game.adjust(:erase)
+    "ArrowLeft" => player.adjust(:step(-1))
+    "ArrowRight" => player.adjust(:step(1))
+    "Backspace" | "Delete" => player.adjust(:erase)
     "Enter" if event.target_is_self => {
       // Moving the focus to the drum would scroll the street out of sight.
-      game.pull_whistle()
+      player.pull_whistle()
       return
     }
-    else => game.adjust(:write(letter_of(event.key) else return))
+    else => player.adjust(:write(letter_of(event.key) else return))
   }
 
   event.prevent_default()
@@ -26,7 +27,7 @@ pub fn press(event: KeyEvent) {
 
 // The focus follows the cursor here too, but the page mustn't scroll from under a finger.
 fn press_on_screen(adjustment: Adjustment) {
-  game.adjust(adjustment)
+  player.adjust(adjustment)
   button = document.get_element_by_id(cursor_id()) else panic("the cursor has no button")
   button.focus(prevent_scroll: true)
 }
@@ -40,7 +41,7 @@ fn cursor_id() -> Text {
 
 // The cursor follows Tab. When it's the focus that has followed the cursor, there's nothing to do.
 pub fn follow_focus(cursor: Cursor) {
-  if cursor != game.attempt.cursor { game.adjust(:choose(cursor)) }
+  if cursor != game.attempt.cursor { player.adjust(:choose(cursor)) }
 }
 
 fn letter_of(key: Str) -> Letter? {

@@ -2,6 +2,7 @@
 import ./directory
 import ./game
 import ./place { Sequel }
+import ./player
 
 // This is none unless the street is in bloom.
 live sequel: Sequel? = if game.is_in_bloom { game.place.sequel(game.progress) } else { none }
@@ -15,10 +16,10 @@ pub view Notice() {
 
 view WayOn(sequel: Sequel) {
   match sequel {
-    :next_street(number) => <button class="primary" on.click={game.go_to(:town(number))}>
+    :next_street(number) => <button class="primary" on.click={player.go_to(:town(number))}>
       "Next street"
     </button>
-    :next_lane(lane) => <button class="primary" on.click={game.go_to(:country(lane))}>
+    :next_lane(lane) => <button class="primary" on.click={player.go_to(:country(lane))}>
       "Next lane"
     </button>
     :town_won => <button class="primary" on.click={directory.show_lanes()}>"To the lanes"</button>

@@ -2,8 +2,10 @@
 import browser
 import ./drum { glyph }
 import ./game
+import ./highlight
 import ./layout { drum_radius, ground, left_of, middle_of }
 import ./plant { Plant }
+import ./player
 import ./poster { Packet }
 import ./road { Square }
 import ./roller { Roller }
@@ -26,13 +28,13 @@ pub view Scene() {
 
   // In a narrow window, this keeps the steamroller in sight, or else the hole that's being filled.
   task follow {
-    restart on game.point_of_interest
+    restart on highlight.point_of_interest
 
     // A hole that was clicked is in sight already, and mustn't slide from under the pointer.
-    if game.point_of_interest == @clicked_hole { return }
+    if highlight.point_of_interest == @clicked_hole { return }
     @clicked_hole = none
 
-    position = game.point_of_interest else return
+    position = highlight.point_of_interest else return
     await next_draw()
     scene = document.element("div#scene")
     share = (@start_margin + middle_of(position)) / @width
@@ -56,12 +58,12 @@ pub view Scene() {
           square={square}
           on.choose={
             @clicked_hole = F64(position)
-            game.adjust(:choose(:hole(position)))
+            player.adjust(:choose(:hole(position)))
           }
         />
       }
       <Garden/>
-      if game.touched_slot is some(slot) { <Trail slot={slot}/> }
+      if highlight.lit_slot is some(slot) { <Trail slot={slot}/> }
       <Roller
         drum={game.attempt.drum}
         position={game.attempt.position()}
@@ -100,7 +102,7 @@ view Paving(position: Size, square: Square, on.choose) {
   <g
     id="square-{position}"
     class="square slot-{@slot}"
-    class.lit={game.reached_holes.has(position)}
+    class.lit={highlight.lit_holes.has(position)}
     transform="translate({middle_of(F64(position))} 0)"
   >
     match square {
@@ -110,8 +112,8 @@ view Paving(position: Size, square: Square, on.choose) {
         role="presentation"
         class.inked={game.ink[position] and game.impression[position] is not none}
         on.click={on.choose()}
-        on.pointermove={game.hover(@slot)}
-        on.pointerleave={game.hover(none)}
+        on.pointermove={highlight.hover(@slot)}
+        on.pointerleave={highlight.hover(none)}
       >
         <path class="touch-area" d="M-30 116h60v64h-60z"/>
         <path class="mark" d="M-26 116h52v64h-52z"/>

@@ -3,7 +3,9 @@
 import ./cursor { Cursor }
 import ./drum { glyph }
 import ./game
+import ./highlight
 import ./keyboard
+import ./player
 import ./street { Poster }
 
 pub view Sheet() {
@@ -45,7 +47,7 @@ view Clue(poster: Poster, number: Int) {
         class="link"
         aria-label="Clue for poster {number + 1}"
         title="First prize goes to a street that's won with no clues."
-        on.click={game.take_clue(number)}
+        on.click={player.take_clue(number)}
       >
         "Clue"
       </button>
@@ -61,15 +63,15 @@ view Hole(position: Size, label: Str) {
   <button
     id="hole-{position}"
     class="plain hole slot-{@slot}"
-    class.lit={game.reached_holes.has(position)}
+    class.lit={highlight.lit_holes.has(position)}
     aria-label={label}
     aria-description="Slot {@slot + 1}, {if @letter.is_empty() { "empty" } else { @letter }}"
     aria-pressed={game.attempt.cursor == @here}
-    on.click={game.adjust(:choose(@here))}
+    on.click={player.adjust(:choose(@here))}
     on.focus={keyboard.follow_focus(@here)}
-    on.keydown.enter.prevent={game.pull_whistle()}
-    on.pointermove={game.hover(@slot)}
-    on.pointerleave={game.hover(none)}
+    on.keydown.enter.prevent={player.pull_whistle()}
+    on.pointermove={highlight.hover(@slot)}
+    on.pointerleave={highlight.hover(none)}
   >
     <svg class="mark" viewBox="0 0 20 13" aria-hidden="true"><path d="M1 1h18l-9 11z"/></svg>
     <b>{@letter}</b>

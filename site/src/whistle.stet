@@ -1,8 +1,9 @@
 // The whistle, which starts a drive, and hurries one that's under way.
 import ./game
+import ./player
 
 pub view Whistle() {
-  <button class="plain whistle" class.pulled={game.is_driving} on.click={game.pull_whistle()}>
+  <button class="plain whistle" class.pulled={game.is_driving} on.click={player.pull_whistle()}>
     <svg viewBox="0 0 120 180" aria-hidden="true">
       <path
         class="steam"
