@@ -18,7 +18,7 @@ test "an empty album says how to fill it, and keeps typing away from the drum" {
   expect tab.count(css("dialog")) == 0 and drum_letters(tab) == "______"
 }
 
-test "after a drive whose only real word is coarse, the empty album says why, and what's to collect" {
+test "after a drive whose only listed word is coarse, the empty album says why it's empty" {
   tab = open_game()
   visit_street(tab, 2)
   drive_with(tab, "_MOR")
@@ -38,7 +38,7 @@ test "the empty album counts just the packets that printing the whole word list 
   expect tab.has_text(css("dialog"), " {progress.album.size.with_commas()} ")
 }
 
-test "each real word is kept once, with the newest first, and weeds aren't kept" {
+test "each listed word is kept once, with the newest first, and weeds aren't kept" {
   set_time_limit(60s)
   tab = open_game()
   for letters in ["PEYBAT", "PXYBAR", "PEYBAR"] { drive_with(tab, letters) }

@@ -189,8 +189,10 @@ pub fn Attempt.growth(self) -> List<Growth> {
   claim result.size == spelled.size
   claim every number, growth in result {
     match growth {
-      :plant(word) => word == spelled[number] and words.is_word(word) and not words.is_coarse(word)
-      :weed(word) => word == spelled[number] and (not words.is_word(word) or words.is_coarse(word))
+      :plant(word) =>
+        word == spelled[number] and words.is_listed(word) and not words.is_coarse(word)
+      :weed(word) =>
+        word == spelled[number] and (not words.is_listed(word) or words.is_coarse(word))
       :bare => @is_driving() or @printed.get(number) != spelled[number]
     }
   }
@@ -222,8 +224,8 @@ pub fn Attempt.weeds_to_name(self) -> List<Text> {
       == (@growth().has(:weed(word)) and not word.has('_') and not words.is_coarse(word))
   }
 
-  // Nobody is told that a real word isn't one, or has a coarse one said back to them.
-  claim every word in result { not words.is_word(word) and not words.is_coarse(word) }
+  // Nobody is told that the list lacks a listed word, or has a coarse one said back to them.
+  claim every word in result { not words.is_listed(word) and not words.is_coarse(word) }
 
   var weeds = List<Text>()
   for growth in @growth() {
@@ -241,9 +243,11 @@ pub fn Attempt.has_coarse_weed(self) -> Bool {
   @growth().any(growth => growth is :weed(word) and words.is_coarse(word))
 }
 
-// A coarse weed doesn't prevent this, since a drum that could once win a street must still win it.
+// A street is in bloom while it's solved, its words are printed and the steamroller is parked. That
+// ends when a word changes, though the street stays won. A coarse weed doesn't prevent it, since a
+// drum that could once win a street must still win it.
 pub fn Attempt.is_in_bloom(self) -> Bool {
-  // No street is won with nonsense in it, and no drive that printed only real words is turned down.
+  // No street blooms with nonsense in it, and every drive that printed only listed words does.
   claim if result { @street.is_solved_by(@drum) }
   claim if not @is_driving() and @printed == @street.words(@drum) {
     result == @street.is_solved_by(@drum)

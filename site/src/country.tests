@@ -25,7 +25,7 @@ test "Stiff Lane 42 has its name, its squares and its clues" {
   expect street.posters[0].clue == "The bird that brings babies"
 }
 
-test "every lane is won by the stock words that its clues point to" {
+test "every lane is solved by the stock words that its clues point to" {
   by_clue = words_by_clue()
   for street in all_lanes(each(Grade.all)) {
     answer = clued_words(street, by_clue)

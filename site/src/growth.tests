@@ -7,7 +7,7 @@ import ./helpers {
 
 with test_tabs
 
-test "each real word sprouts its own plant once the drum has finished it" {
+test "each listed word sprouts its own plant once the drum has finished it" {
   tab = open_game()
   type_letters(tab, "PEYBAT")
   tab.press("enter")
@@ -45,7 +45,7 @@ test "changing a letter puts fresh paper down for just the posters that it reach
   expect inked_letters(tab) == "PEPY"
 }
 
-test "any words from the list win the street, but only once they've been printed" {
+test "High Street blooms with PEAK in place of PEAR, but only once that's been printed" {
   tab = open_game()
   type_letters(tab, "PEYBAK")
   expect notice(tab).contains("The drum is full.")

@@ -21,7 +21,7 @@ pub fn harvest(edit progress: Progress, attempt: Attempt) {
   // for being coarse. No other street changes.
   claim progress.is_won(name)
     == (old progress.is_won(name) or every it in shown {
-      it is :plant(_) or (it is :weed(word) and words.is_word(word) and words.is_coarse(word))
+      it is :plant(_) or (it is :weed(word) and words.is_listed(word) and words.is_coarse(word))
     })
 
   claim every other: Text {

@@ -56,7 +56,7 @@ test "in any street, the notice names just the weeds that have all their letters
 
     said = notice(tab).replace(".", "")
     named = said.words().list().filter(word => word == word.upper_ascii())
-    weeds = plan.words(letters).filter(word => not word.has('_') and not words.is_word(word))
+    weeds = plan.words(letters).filter(word => not word.has('_') and not words.is_listed(word))
     expect named.join(" ") == weeds.join(" ")
     expect said.contains("fill the drum") == (empty_slots > 0)
   }

@@ -1,8 +1,8 @@
-.packet-0 { --border: #3f7d52 }
-.packet-1 { --border: #bd4638 }
-.packet-2 { --border: #35628f }
-.packet-3 { --border: #b9801f }
-.packet-4 { --border: #84497c }
+.poster-0 { --border: #3f7d52 }
+.poster-1 { --border: #bd4638 }
+.poster-2 { --border: #35628f }
+.poster-3 { --border: #b9801f }
+.poster-4 { --border: #84497c }
 
 .shadow { fill: #0004 }
 .border { fill: var(--border) }

@@ -2,11 +2,11 @@
 import ./layout { left_of }
 import ./street { Poster }
 
-pub view Packet(poster: Poster, number: Int) {
+pub view PosterPaper(poster: Poster, number: Int) {
   live width = left_of(poster.end - poster.start)
   live middle = @width / 2.0
 
-  <g class="packet-{number % 5}" transform="translate({left_of(poster.start)} 0)">
+  <g class="poster-{number % 5}" transform="translate({left_of(poster.start)} 0)">
     <rect class="shadow" x="3" y="4" width={@width - 3.0} height="190"/>
     <rect class="border" x="1" width={@width - 2.0} height="190"/>
     <rect class="beads" x="5" y="5" width={@width - 10.0} height="180"/>

@@ -27,12 +27,12 @@ pub data Visit {
 
 pub Visit is Json
 
-fn Visit.judge(edit self, is_in_bloom: Bool) {
+fn Visit.judge(edit self, is_solved: Bool) {
   // Playing on in a street that's been won can never cost its rosette.
   claim if old @prize is not none { @prize == old @prize }
-  claim if old @prize is none { (@prize is not none) == is_in_bloom }
+  claim if old @prize is none { (@prize is not none) == is_solved }
 
-  if is_in_bloom and @prize is none { @prize = prize_for(@clues.size) }
+  if is_solved and @prize is none { @prize = prize_for(@clues.size) }
 }
 
 // Streets go by their names here, so that new ones can be put anywhere in the town.
@@ -61,10 +61,10 @@ spec fn keeps_packets(before: [Text], after: [Text]) -> Bool {
   every number, word in before { after.get(number) == word }
 }
 
-// Each new packet has a real word that isn't coarse, and that no earlier packet has.
+// Each new packet has a listed word that isn't coarse, and that no earlier packet has.
 spec fn adds_only_new_plants(before: [Text], after: [Text]) -> Bool {
   every added in before.size..after.size {
-    words.is_word(after[added])
+    words.is_listed(after[added])
       and not words.is_coarse(after[added])
       and every earlier in 0..added { after[earlier] != after[added] }
   }
@@ -78,6 +78,8 @@ pub fn Progress.new() -> Progress {
 
 pub fn Progress.visit(self, street: Str) -> Visit { @visits.get(street) else Visit {} }
 
+// A street is won, for good, once it has a rosette. The town's list calls that "in bloom" too,
+// though it doesn't depend on the drum, as Attempt.is_in_bloom does.
 pub fn Progress.is_won(self, street: Str) -> Bool { @visit(street).prize is not none }
 
 // The player is still in the same street, and what's known of every street but one is as it was.
@@ -112,10 +114,12 @@ pub fn Progress.keep_letters(edit self, street: Str, letters: Str) {
   @visits.get_or_insert(street, Visit {}).letters = letters
 }
 
-pub fn Progress.record_drive(edit self, street: Str, printed: [Text], is_in_bloom: Bool) {
+// This is for when something has come up on every poster, which is before the steamroller parks. So
+// a street that's solved is won a moment before it's in bloom.
+pub fn Progress.record_drive(edit self, street: Str, printed: [Text], is_solved: Bool) {
   // The first win earns first prize with no clues, second with one or two, and third with more.
   spec before = old @visit(street)
-  claim if is_in_bloom and before.prize is none {
+  claim if is_solved and before.prize is none {
     match @visit(street).prize {
       some(:first) => before.clues.is_empty()
       some(:second) => 1 <= before.clues.size <= 2
@@ -129,17 +133,17 @@ pub fn Progress.record_drive(edit self, street: Str, printed: [Text], is_in_bloo
   claim @visit(street) == Visit { ..before, printed, prize: @visit(street).prize }
   claim keeps_other_streets(old self, self, street)
 
-  // The album gains every real word that isn't coarse, even from a street that isn't in bloom, and
+  // The album gains every listed word that isn't coarse, even from a street that isn't solved, and
   // nothing else.
   claim every word: Text {
     @album.has(word)
       == ((old @album).has(word)
-        or (printed.has(word) and words.is_word(word) and not words.is_coarse(word)))
+        or (printed.has(word) and words.is_listed(word) and not words.is_coarse(word)))
   }
 
   edit visit = @visits.get_or_insert(street, Visit {})
   visit.printed = printed
-  visit.judge(is_in_bloom)
+  visit.judge(is_solved)
   for word in printed { @keep_packet(word) }
 }
 

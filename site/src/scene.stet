@@ -6,7 +6,7 @@ import ./highlight
 import ./layout { drum_radius, ground, left_of, middle_of }
 import ./plant { Plant }
 import ./player
-import ./poster { Packet }
+import ./poster { PosterPaper }
 import ./road { Square }
 import ./roller { Roller }
 import ./scenery { Scenery }
@@ -51,7 +51,7 @@ pub view Scene() {
       aria-label="{game.street.name}, with {game.street.posters.size} posters laid along it"
     >
       <Scenery seed={game.street.name.size} length={@length.to_int_clamped(0, 9999)}/>
-      for i, poster in game.street.posters key i { <Packet poster={poster} number={i}/> }
+      for i, poster in game.street.posters key i { <PosterPaper poster={poster} number={i}/> }
       for position, square in game.road.squares key position {
         <Paving
           position={position}

@@ -2,7 +2,7 @@ import ./words as word_list
 
 test "the stock has at least 500 words, each given once, and all of them count" {
   expect words.size >= 500 and words.size == entries.size
-  expect words.filter(word => not word_list.is_word(word)).join(" ") == ""
+  expect words.filter(word => not word_list.is_listed(word)).join(" ") == ""
 }
 
 test "each word has a clue of its own, which doesn't contain it even inside another word" {

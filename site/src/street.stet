@@ -72,13 +72,14 @@ pub fn Street.words(self, drum: Drum) -> List<Text> {
   @posters.map(poster => spell(impression[poster.start..poster.end]))
 }
 
-// A street doesn't keep its answer, so it can't prefer those words to any others in the list.
+// A drum solves a street if all its words would be listed, whether or not it has printed them. A
+// street doesn't keep its answer, so it can't prefer those words to any others in the list.
 pub fn Street.is_solved_by(self, drum: Drum) -> Bool {
   require drum.slots.size == @road.drum_size
-  claim result == every word in @words(drum) { words.is_word(word) }
+  claim result == every word in @words(drum) { words.is_listed(word) }
   claim never panics
 
-  @words(drum).all(word => words.is_word(word))
+  @words(drum).all(word => words.is_listed(word))
 }
 
 pub fn Street.drain_count(self) -> Int { @road.squares.count(square => square is :drain) }

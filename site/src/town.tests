@@ -27,7 +27,7 @@ test "every street can be solved with everyday words" {
   }
 }
 
-test "no street is won with any one of its slots left empty" {
+test "no street is solved with any one of its slots left empty" {
   for number, street in streets {
     for slot in 0..street.road.drum_size {
       var drum = Drum.spelled(solutions[number].0, street.road.drum_size)

@@ -3,7 +3,8 @@
 const list: Str = embed "words.txt"
 const known = Set.of(list.words().list())
 
-pub fn is_word(text: Str) -> Bool { known.has(text) }
+// Where the page says "real word", it means one that's listed.
+pub fn is_listed(text: Str) -> Bool { known.has(text) }
 
 const coarse: List<Text> = [
   // These stay in the list, since some drums that win a lane print one.
@@ -19,6 +20,6 @@ const coarse: List<Text> = [
 pub fn is_coarse(text: Str) -> Bool { coarse.has(text) }
 
 // Whether it comes up as a plant, and so leaves a packet.
-pub fn grows(text: Str) -> Bool { is_word(text) and not is_coarse(text) }
+pub fn grows(text: Str) -> Bool { is_listed(text) and not is_coarse(text) }
 
 pub const growing_count = known.count(word => grows(word))

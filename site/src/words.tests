@@ -5,13 +5,13 @@ test "every entry is three to five capital letters, is listed once, and counts" 
   expect entries.size == known.size and known.size > 7000
   for word in entries {
     expect 3 <= word.size <= 5 and word.bytes.all(letter => letter is 'A'..='Z')
-    expect is_word(word)
+    expect is_listed(word)
   }
 }
 
 test "plurals, past tenses and both sides of the Atlantic count" {
-  expect is_word(each("PEAS", "HOED", "RAKED", "MOULD", "MOLD", "GREY", "GRAY"))
-  expect is_word(each("GOES", "OCHRE", "OCHER", "MITRE", "MITER"))
+  expect is_listed(each("PEAS", "HOED", "RAKED", "MOULD", "MOLD", "GREY", "GRAY"))
+  expect is_listed(each("GOES", "OCHRE", "OCHER", "MITRE", "MITER"))
 }
 
 // There's no dictionary to hold the list against, so these are written out.
@@ -30,19 +30,21 @@ const spellings = """
 
 test "a word's British and American spellings both count, if they fit on a poster" {
   both = spellings.replace("/", " ")
-  expect both.words().list().filter(word => word.size <= 5 and not is_word(word)).join(" ") == ""
+  expect both.words().list().filter(word => word.size <= 5 and not is_listed(word)).join(" ") == ""
 }
 
 test "everyday words that fit the town's posters count" {
-  expect is_word(each("ACING", "AMPED", "FILO", "GLUTE", "MAXED", "MOPEY", "PLED", "STYE", "CYCAD"))
+  expect is_listed(
+    each("ACING", "AMPED", "FILO", "GLUTE", "MAXED", "MOPEY", "PLED", "STYE", "CYCAD")
+  )
 }
 
 test "APPAL counts, and so do some newer words" {
-  expect is_word(each("APPAL", "WIFI", "VLOG", "VLOGS"))
+  expect is_listed(each("APPAL", "WIFI", "VLOG", "VLOGS"))
 }
 
 test "nonsense, parts of words and words with blanks don't count" {
-  expect not is_word(each("", "PQAS", "TULI", "PE_S", "PEAS PEAT"))
+  expect not is_listed(each("", "PQAS", "TULI", "PE_S", "PEAS PEAT"))
 }
 
 test "just twelve coarse words are listed, and every other listed word grows" {
@@ -52,7 +54,7 @@ test "just twelve coarse words are listed, and every other listed word grows" {
 
 test "just those 44 words are coarse, and all but the twelve stay out of the list" {
   expect coarse.sorted() == coarse_words().sorted() and coarse.size == 44
-  expect coarse_words().filter(word => is_word(word)) == coarse_words()[..12]
+  expect coarse_words().filter(word => is_listed(word)) == coarse_words()[..12]
 }
 
 test "only a whole word is coarse" {
@@ -66,7 +68,7 @@ test "of all the texts of three letters or blanks, only as many count as are lis
   for first in characters.chars {
     for second in characters.chars {
       for third in characters.chars {
-        if is_word("{first}{second}{third}") { accepted += 1 }
+        if is_listed("{first}{second}{third}") { accepted += 1 }
       }
     }
   }
@@ -83,5 +85,5 @@ test "a word with one letter changed counts only if that's listed too" (
   word = entries[Int(pick) % entries.size]
   place = Int(at) % word.size
   changed = "{word[..place]}{Char('A' + letter % 26)}{word[place + 1..]}"
-  expect is_word(changed) == entries.any(entry => entry == changed)
+  expect is_listed(changed) == entries.any(entry => entry == changed)
 }
