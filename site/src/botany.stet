@@ -63,8 +63,23 @@ pub fn variety_of(word: Str) -> Variety {
     form,
     leaf_hue: rng.between(95, 160),
     stems: stems(edit rng, hue, spread: 25.0 * F64(word.size) - 22.0),
-    latin_name: "{genus(word)} {pick(edit rng, epithets)}",
+    latin_name: "{genus(base_of(word))} {pick(edit rng, epithets)}",
   }
+}
+
+// The first half of a Latin name, as in Poppia.
+table genus(base: Str) -> Text {
+  "LAB" => "Labradoria"  // The usual ending would make this one obscene.
+  else  => "{capitalized(base)}ia"
+}
+
+fn base_of(word: Str) -> Str {
+  word.strip_suffix("E") else word.strip_suffix("Y") else word.strip_suffix("I") else word
+}
+
+fn capitalized(word: Str) -> Text {
+  initial = word.first_bytes(1)
+  "{initial}{word[initial.size..].lower_ascii()}"
 }
 
 // A tall stem in the middle, and three shorter pairs in front of it.
@@ -107,23 +122,16 @@ pub fn weed_of(word: Str) -> Weed {
     stems.push(Stem { x, y: -135.0 - 65.0 * rng.float(), scale: 0.8 + 0.4 * rng.float() })
   }
 
-  weed = Weed {
-    habit: pick(edit rng, habits),
-    name: "{word}{pick(edit rng, weed_endings)}",
-    lean: rng.between(-8, 8),
-    stems,
+  // A coarse word has no use for the first two, but skipping them would change how its label leans.
+  habit = pick(edit rng, habits)
+  ending = pick(edit rng, weed_endings)
+  lean = rng.between(-8, 8)
+
+  if words.is_coarse(word) {
+    Weed { habit: "Common", name: "Blushwort", lean, stems }
+  } else {
+    Weed { habit, name: "{word}{ending}", lean, stems }
   }
-
-  if words.is_coarse(word) { Weed { ..weed, habit: "Common", name: "Blushwort" } } else { weed }
-}
-
-fn genus(word: Str) -> Text {
-  stem = word.strip_suffix("E") else word.strip_suffix("Y") else word.strip_suffix("I") else word
-
-  // The usual ending would make this one obscene.
-  if stem == "LAB" { return "Labradoria" }
-  initial = stem.first_bytes(1)
-  "{initial}{stem[initial.size..].lower_ascii()}ia"
 }
 
 fn seeded_by(word: Str) -> Rng {
