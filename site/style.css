@@ -32,43 +32,6 @@ svg text { text-anchor: middle; user-select: none }
 .slot-8 { --slot: #4a4fb8 }
 .slot-9 { --slot: #85502c }
 
-dialog {
-  width: 52rem;
-  max-width: 94vw;
-  padding-top: 0;
-  border: 5px double var(--green);
-  background: var(--paper);
-  color: var(--ink);
-}
-
-/* The header stays in view, for its Close button. Whatever takes the focus stops short of it, by a
-   scroll padding that has to be more than the header's height. */
-
-dialog { scroll-padding-top: 4.5rem }
-
-dialog > header {
-  position: sticky;
-  top: 0;
-  z-index: 1;
-  display: flex;
-  flex-flow: row wrap;
-  align-items: baseline;
-  gap: 0 0.75rem;
-  margin: 0 -0.5rem 0.5rem;
-  padding: 1rem 0.5rem 0.5rem;
-  border-bottom: 1px solid var(--old-paper);
-  background: var(--paper);
-}
-
-dialog > header h2 { flex: none; margin: 0; font-size: 1.5rem; font-style: italic }
-dialog > header p { flex: 1; margin: 0 }
-
-@media (width < max(560px, 35em)) {
-  dialog { scroll-padding-top: 7rem }
-  dialog > header h2 { flex: 1 }
-  dialog > header p { flex-basis: 100%; order: 1 }
-}
-
 /* A button in the page's header. */
 
 .tool {
@@ -82,3 +45,8 @@ dialog > header p { flex: 1; margin: 0 }
 
 .tool:hover { background: #fff2 }
 main > header > button:focus-visible { outline: 2px solid var(--brass); outline-offset: 2px }
+
+/* This leaves room for a tally of four figures beside the longest nameplate. */
+@media (width < max(560px, 35em)) {
+  .tool.has-tally { padding-inline: 0 }
+}

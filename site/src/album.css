@@ -7,11 +7,6 @@
   text-align: center;
 }
 
-/* This leaves room for a tally of four figures beside the longest nameplate. */
-@media (width < max(560px, 35em)) {
-  button.tool { padding-inline: 0 }
-}
-
 .packets {
   display: grid;
   grid-template-columns: repeat(auto-fill, minmax(8.2rem, 1fr));

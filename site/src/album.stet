@@ -1,6 +1,6 @@
 // The seed album, which has a packet for every word that has been grown, with the newest first.
 import icons { Icon }
-import widgets/dialog
+import ./dialogs { TitledDialog }
 import ./game
 import ./plant { Plant }
 import ./words
@@ -10,18 +10,18 @@ const packets_per_page = 10
 pub view Album() {
   var is_open = false
 
-  <button class="plain tool" aria-label="Seed album" on.click={@is_open = true}>
+  <button class="plain tool has-tally" aria-label="Seed album" on.click={@is_open = true}>
     <Icon name={icons.flower_2}/>
     <span class="wide-only">"Seed album"</span>
     <b class="tally">"{game.progress.album.size}"</b>
   </button>
   if @is_open {
-    <dialog.Dialog aria-label="Your seed album" on.close={@is_open = false}>
-      <header>
-        <h2>"Seed album"</h2>
-        <p>"{game.progress.album.size.with_noun("variety", "varieties")} grown"</p>
-        <button on.click={@is_open = false}>"Close"</button>
-      </header>
+    <TitledDialog
+      label="Your seed album"
+      title="Seed album"
+      summary="{game.progress.album.size.with_noun("variety", "varieties")} grown"
+      on.close={@is_open = false}
+    >
       if game.progress.album.is_empty() {
         <p>
           "Every real word that you print leaves a packet here, unless it's coarse, even if the "
@@ -30,7 +30,7 @@ pub view Album() {
       } else {
         <Pages grown={game.progress.album.reversed()}/>
       }
-    </dialog.Dialog>
+    </TitledDialog>
   }
 }
 

@@ -1,4 +1,5 @@
 // What holds for both of the page's dialogs, the town's list and the album.
+// slow/every_text_size.sh runs the whole of this file with larger text.
 import test_tabs { BrowserTab, css }
 import ./helpers {
   SavedVisit, is_in_dialog_view, lane_names, open_saved_game, save_with, visits_to,

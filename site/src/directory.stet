@@ -1,6 +1,6 @@
 // The street's nameplate, which opens a list of the whole town, and of the lanes beyond it.
 import icons { Icon }
-import widgets/dialog
+import ./dialogs { TitledDialog }
 import ./game
 import ./lane_list { LaneList }
 import ./place { Place }
@@ -34,12 +34,12 @@ pub view Directory() {
     <Icon name={icons.chevron_down}/>
   </button>
   if @is_open {
-    <dialog.Dialog aria-label="The town" on.close={@is_open = false}>
-      <header>
-        <h2>"The town"</h2>
-        <p>"{won_count(game.progress)} of {town.streets.size} streets in bloom"</p>
-        <button on.click={@is_open = false}>"Close"</button>
-      </header>
+    <TitledDialog
+      label="The town"
+      title="The town"
+      summary="{won_count(game.progress)} of {town.streets.size} streets in bloom"
+      on.close={@is_open = false}
+    >
       <div class="streets">
         for number, street in town.streets key number {
           <button
@@ -59,7 +59,7 @@ pub view Directory() {
         "Win a street with no clues for first prize, or with one or two for second."
       </p>
       <LaneList on.choose={choose(:country(value))}/>
-    </dialog.Dialog>
+    </TitledDialog>
   }
 }
 
