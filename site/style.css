@@ -1,5 +1,26 @@
 @import "stet/look";
 
+/* Layouts
+
+   The page has four, which go by the window's width.
+
+   wide      (width >= max(860px, 53.75em))
+             The drum, the words and the whistle stand side by side.
+   narrow    (width < max(860px, 53.75em))
+             The bench is a column. The next two build on this one.
+   sideways  (max(560px, 35em) <= width < max(860px, 53.75em)) and (orientation: landscape)
+             The drum goes back beside the words, for a phone that's held sideways.
+   phone     (width < max(560px, 35em))
+             The drum is a strip and everything is smaller, for an upright phone.
+
+   Each width is given twice, in pixels and in ems of 16 pixels. What's on the bench grows with the
+   browser's text, so the widths at which it's rearranged grow too. They don't shrink with it, since
+   a finger doesn't.
+
+   app.css arranges the bench for each layout, and the other style sheets fit their own parts to it.
+   A media query can't use a variable, so they repeat these queries, which have to change together.
+   Change the list above, and test/layout_widths.sh names each line that's left behind. */
+
 @palette { color: #2c5f45; gray: warm }
 
 :root {
@@ -48,5 +69,6 @@ main > header > button:focus-visible { outline: 2px solid var(--brass); outline-
 
 /* This leaves room for a tally of four figures beside the longest nameplate. */
 @media (width < max(560px, 35em)) {
+  /* This is the phone layout, which is explained above. */
   .tool.has-tally { padding-inline: 0 }
 }

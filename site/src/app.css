@@ -89,9 +89,8 @@ h1 {
   padding: 1rem 1.25rem;
 }
 
-/* What's on the bench grows with the browser's text, so the widths at which it's rearranged grow too,
-   here and in every other sheet. They don't shrink with it, since a finger doesn't. */
 @media (width < max(860px, 53.75em)) {
+  /* This is the narrow layout, which is explained in style.css. */
   header { gap: 0.25rem; padding: 0.4rem 0.5rem }
   h1 { width: 100%; text-align: center }
 
@@ -105,6 +104,7 @@ h1 {
 
 /* A phone that's held sideways is too short to show a slot below its holes. */
 @media (max(560px, 35em) <= width < max(860px, 53.75em)) and (orientation: landscape) {
+  /* This is the sideways layout, which is explained in style.css. */
   .bench {
     grid-template:
       "notice notice notice"
@@ -116,6 +116,7 @@ h1 {
 
 /* An upright phone has a short bench, so that the street fits on the screen with it. */
 @media (width < max(560px, 35em)) {
+  /* This is the phone layout, which is explained in style.css. */
   header { gap: 2px 0.25rem; padding-block: 2px 4px }
   h1 { font-size: 1.1rem; line-height: 1.375rem }
 

@@ -68,6 +68,7 @@ small {
 /* On an upright phone the drum is unrolled into a strip. Clear goes in the bench's corner, where a
    finger that misses a slot won't hit it. */
 @media (width < max(560px, 35em)) {
+  /* This is the phone layout, which is explained in style.css. */
   .dial {
     position: static;
     display: flex;

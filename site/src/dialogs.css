@@ -30,6 +30,7 @@ h2 { flex: none; margin: 0; font-size: 1.5rem; font-style: italic }
 p { flex: 1; margin: 0 }
 
 @media (width < max(560px, 35em)) {
+  /* This is the phone layout, which is explained in style.css. */
   .titled { scroll-padding-top: 7rem }
   h2 { flex: 1 }
   p { flex-basis: 100%; order: 1 }

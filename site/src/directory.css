@@ -13,6 +13,7 @@
 }
 
 @media (width < max(860px, 53.75em)) {
+  /* This is the narrow layout, which is explained in style.css. */
   #directory { gap: 0.3rem; margin-right: auto; padding-inline: 0.5rem }
 }
 
@@ -32,6 +33,7 @@ small { display: block; color: var(--red); font-size: 0.85rem }
 .terms { margin-top: 1rem; font-size: 0.95rem; font-style: italic; text-align: center }
 
 @media (width < max(560px, 35em)) {
+  /* This is the phone layout, which is explained in style.css. */
   #directory { max-width: 100%; min-height: 2.25rem; padding-block: 0 }
 
   /* With large text, a long name needs two lines. */

@@ -20,6 +20,7 @@ button:active { translate: 0 2px; box-shadow: none }
 }
 
 @media (width < max(560px, 35em)) {
+  /* This is the phone layout, which is explained in style.css. */
   .keyboard { gap: 5px }
   button { min-height: 2.125rem }
 }

@@ -10,5 +10,6 @@
 p { margin: 0; font-style: italic; line-height: 1.25; text-align: center; text-wrap: balance }
 
 @media (width < max(560px, 35em)) {
+  /* This is the phone layout, which is explained in style.css. */
   .notice { min-height: 2.5rem; font-size: 0.9rem }
 }

@@ -11,6 +11,7 @@ svg { display: block; width: 100%; min-width: var(--least-width); max-width: non
 
 /* On an upright phone, the street may have to be smaller still to fit its height. */
 @media (width < max(560px, 35em)) {
+  /* This is the phone layout, which is explained in style.css. */
   svg { min-width: min(var(--least-width), 100cqh * var(--aspect)) }
 }
 

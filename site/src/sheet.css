@@ -2,6 +2,7 @@
 
 /* The desk spans the whistle's column too. Given room, this centres the sheet over the keys. */
 @media (width >= max(860px, 53.75em)) {
+  /* This is the wide layout, which is explained in style.css. */
   .desk::after { content: ""; flex: 1; max-width: 10rem }
 }
 
@@ -79,6 +80,7 @@ b {
 
 /* Three words fit in a row of an upright phone. */
 @media (width < max(560px, 35em)) {
+  /* This is the phone layout, which is explained in style.css. */
   .sheet, li { margin-block: 0 }
   .word { gap: 1px; padding: 3px }
   b { min-width: 0.95rem; height: 1.5rem; font-size: 1.05rem; line-height: 1.7rem }

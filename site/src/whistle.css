@@ -35,6 +35,7 @@ span {
 .pulled .steam { opacity: 1 }
 
 @media (width < max(560px, 35em)) {
+  /* This is the phone layout, which is explained in style.css. */
   .whistle { display: flex; align-items: end; gap: 0.5rem; width: 100% }
   svg { width: auto; height: 2.5rem }
   span { flex: 1; max-width: none; padding: 0; line-height: 2.125rem }
